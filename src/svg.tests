@@ -1,0 +1,35 @@
+import ./drawing { Extent, color }
+import ./geometry { polygon }
+
+fn picture_of(title: Str, take frames: List<Drawing>) -> Picture {
+  extent = Extent { width: 4, height: 3 }
+  Picture { title, extent, panels: [Panel { extent, frames }] }
+}
+
+expect path_data(polygon([(1.0, 2.0), (1.5, 1.0), (0.0, 1.0)])) == "m10 20 5-10-15 0"
+
+test "rounding errors don't add up along a path" {
+  expect path_data(polygon([(0.0, 0.0), (0.04, 0.0), (0.08, 0.0), (0.12, 0.0)]))
+    == "m0 0 0 0 1 0 0 0"
+}
+
+test "fills and lines are written in order, inside their panel" {
+  var still = Drawing {}
+  still.fill(polygon([(0.0, 0.0), (2.0, 0.0), (0.0, 2.0)]), color(0xff0001))
+  still.line(polygon([(1.0, 1.0), (3.0, 1.0)]), color(0x000080).faded(0.5), 1.5)
+  expect encode(picture_of("A", [still])).lines()[2]
+    == "<svg x='0' y='0' width='4' height='3' viewBox='0 0 40 30'>"
+      + "<path fill='#ff0001' d='m0 0 20 0-20 20'/>"
+      + "<path stroke='#000080' stroke-opacity='0.5' stroke-width='15' d='m10 10 20 0'/></svg>"
+}
+
+test "frames take turns, and the first one shows in a viewer that doesn't animate" {
+  text = encode(picture_of("A", [Drawing {}, Drawing {}]))
+  expect text.contains("'inline'><animate attributeName='display' values='inline;none' dur='0.2s'")
+  expect text.contains("'none'><animate attributeName='display' values='none;inline' dur='0.2s'")
+}
+
+test "a title can't break the file" {
+  expect encode(picture_of("<a> & \u{1}", [Drawing {}])).lines()[1]
+    == "<title>&lt;a&gt; &amp; \u{fffd}</title>"
+}
