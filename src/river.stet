@@ -1,0 +1,32 @@
+// Turns a name and a seed into a river. Everything that's left to chance is chosen here.
+import random { Rng }
+import sha256
+import unicode
+import ./drawing { Drawing }
+import ./dyes { Palette }
+import ./motifs { Motif, Petals }
+
+pub data River { palette: Palette, motif: Motif, petals: Petals }
+
+// Names that differ only in case, in spaces at their ends or in how an accent was typed are the
+// same.
+pub fn key(name: Str) -> Text { unicode.name_key(name) }
+
+fn pick<T: Copy>(edit rng: Rng, choices: [T]) -> T { choices[rng.below(choices.size)] }
+
+// The order of these choices is part of every river, so add a new one at the end.
+pub fn River.named(name: Str, seed: Int) -> River uses nothing {
+  var rng = random.new(sha256.sha256("{seed} {key(name)}").load_le64(0))
+  River {
+    palette: Palette.pick(edit rng),
+    motif: pick(edit rng, Motif.all),
+    petals: rng.between(5, 8),
+  }
+}
+
+pub fn River.emblem(self) -> Drawing { @motif.emblem(@palette, @petals) }
+
+expect River.named("Zoë", 0) == River.named(" ZOE\u{308} ", 0)
+expect River.named("Ama", 0) != River.named("Ama", 1)
+expect River.named("Ama", 0) != River.named("Kofi", 0)
+expect River.named("1 Ama", 2) != River.named("Ama", 21)
