@@ -1,0 +1,105 @@
+// The sea is a cloth of overlapping waves, like fish scales. Every other row carries motifs.
+import math { pi }
+import random
+import ./crackle { crack }
+import ./drawing { Drawing, Extent, Panel, Picture, color }
+import ./dyes { cream, indigo }
+import ./geometry { Placement, Point, arc, circle, heading, point }
+import ./motifs { dot }
+import ./river { River }
+import ./seating { Seating }
+
+const tile_side = 512
+const tile_extent = Extent { width: tile_side, height: tile_side }
+
+const deep_blue = color(0x22307f)
+const mid_blue = color(0x2f5cb8)
+const pale_blue = color(0x8fc6ea)
+
+const middle = point(0.0, 0.0)
+
+// A wave is a disc of radius 1, whose lower corners the next row covers.
+fn plain_wave() -> Drawing {
+  var wave = Drawing {}
+  dot(edit wave, middle, 1.0, indigo)
+  for (radius, dye) in [(0.95, pale_blue), (0.87, mid_blue), (0.62, indigo), (0.57, deep_blue)] {
+    dot(edit wave, middle, radius, dye)
+  }
+
+  for index in 0..11 {
+    dot(edit wave, heading(-pi * F64(index) / 10.0) * 0.745, 0.04, cream)
+  }
+
+  for radius in [0.42, 0.24] { wave.line(circle(middle, radius, 32), mid_blue, 0.06) }
+  dot(edit wave, middle, 0.08, pale_blue)
+  wave
+}
+
+fn guest_wave(guest: River) -> Drawing {
+  var wave = Drawing {}
+  for (radius, dye) in [
+    (1.0, indigo),
+    (0.95, cream),
+    (0.89, indigo),
+    (0.85, guest.palette.ground),
+  ] {
+    dot(edit wave, middle, radius, dye)
+  }
+
+  for side in [-1.0, 1.0] { dot(edit wave, point(0.66 * side, -0.2), 0.06, indigo) }
+
+  dot(edit wave, point(0.0, 0.42), 0.06, indigo)
+  wave.place(guest.emblem(), Placement { at: point(0.0, -0.26), scale: 0.53 })
+  wave
+}
+
+// Returns one river for each different name, in an order that doesn't depend on who came first.
+pub fn family(names: [Text], seed: Int) -> List<River> {
+  var sorted = names.sorted_by(name => river.key(name))
+  sorted.dedup_by(name => river.key(name))
+  sorted.map(name => River.named(name, seed))
+}
+
+// Each crack is drawn in the neighboring tiles too, since it may run over an edge.
+fn add_crackle(edit sea: Drawing, seed: Int) {
+  side = F64(tile_side)
+  var rng = random.new(seed)
+  for _ in 0..64 {
+    start = point(rng.float(), rng.float()) * side
+    ink = if rng.chance(0.5) { indigo.faded(0.6) } else { pale_blue.faded(0.45) }
+    for vein in crack(edit rng, start, side / 4.0) {
+      for neighbor in 0..9 {
+        shift = point(F64(neighbor % 3 - 1), F64(neighbor / 3 - 1)) * side
+        sea.line(vein.map(at => at + shift), ink, 0.9)
+      }
+    }
+  }
+}
+
+fn tile_drawing(guests: [River], seed: Int) -> Drawing {
+  seating = Seating.new(guests.size)
+  radius = F64(tile_side) / F64(2 * seating.columns)
+  plain = plain_wave()
+  var sea = Drawing {}
+  for row in -1..=seating.columns {
+    for column in -1..=seating.columns {
+      at = point(F64(2 * column), F64(2 * row)) * radius
+      sea.place(plain, Placement { at, scale: radius })
+    }
+
+    for column in -1..=seating.columns {
+      at = point(F64(2 * column + 1), F64(2 * row + 1)) * radius
+      sea.place(guest_wave(guests[seating.guest_at(column, row)]), Placement { at, scale: radius })
+    }
+  }
+
+  add_crackle(edit sea, seed)
+  sea
+}
+
+pub fn tile(names: [Text], seed: Int) -> Picture uses nothing {
+  require names.size > 0
+
+  panel = Panel { extent: tile_extent, frames: [tile_drawing(family(names, seed), seed)] }
+  Picture { title: "The sea", extent: tile_extent, panels: [panel] }
+}
