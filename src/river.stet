@@ -2,11 +2,12 @@
 import random { Rng }
 import sha256
 import unicode
+import ./cloth { Cloth, Trim }
 import ./drawing { Drawing }
 import ./dyes { Palette }
 import ./motifs { Motif, Petals }
 
-pub data River { palette: Palette, motif: Motif, petals: Petals }
+pub data River { palette: Palette, motif: Motif, petals: Petals, trim: Trim, crackle_seed: u64 }
 
 // Names that differ only in case, in spaces at their ends or in how an accent was typed are the
 // same.
@@ -21,10 +22,14 @@ pub fn River.named(name: Str, seed: Int) -> River uses nothing {
     palette: Palette.pick(edit rng),
     motif: pick(edit rng, Motif.all),
     petals: rng.between(5, 8),
+    trim: pick(edit rng, Trim.all),
+    crackle_seed: rng.next(),
   }
 }
 
 pub fn River.emblem(self) -> Drawing { @motif.emblem(@palette, @petals) }
+
+pub fn River.cloth(self) -> Cloth { Cloth.new(@palette, @emblem(), @trim, @crackle_seed) }
 
 expect River.named("Zoë", 0) == River.named(" ZOE\u{308} ", 0)
 expect River.named("Ama", 0) != River.named("Ama", 1)
