@@ -5,6 +5,7 @@ import unicode
 import ./drawing { Picture }
 import ./ppm
 import ./sea
+import ./sheet
 import ./svg
 
 // Turns names into patient, cloth-patterned rivers.
@@ -16,6 +17,7 @@ data Options {
 }
 
 type Command =
+  | sheet(name: Name)  // draw a river's animation sheet
   | sea(names: Names)  // draw the sea tile that these names share
 
 type Format = svg | ppm
@@ -35,6 +37,7 @@ fn encode(picture: Picture, format: Format) -> List<u8> {
 
 fn run(options: Options) {
   picture = match options.command {
+    :sheet(name) => sheet.sheet(name, options.seed)
     :sea(names) => sea.tile(names, options.seed)
   }
 

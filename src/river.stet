@@ -5,9 +5,17 @@ import unicode
 import ./cloth { Cloth, Trim }
 import ./drawing { Drawing }
 import ./dyes { Palette }
+import ./figure { Depth, Figure, Girth, Lean }
 import ./motifs { Motif, Petals }
 
-pub data River { palette: Palette, motif: Motif, petals: Petals, trim: Trim, crackle_seed: u64 }
+pub data River {
+  palette: Palette,
+  motif: Motif,
+  petals: Petals,
+  trim: Trim,
+  crackle_seed: u64,
+  figure: Figure,
+}
 
 // Names that differ only in case, in spaces at their ends or in how an accent was typed are the
 // same.
@@ -24,6 +32,11 @@ pub fn River.named(name: Str, seed: Int) -> River uses nothing {
     petals: rng.between(5, 8),
     trim: pick(edit rng, Trim.all),
     crackle_seed: rng.next(),
+    figure: Figure {
+      girth: pick(edit rng, Girth.all),
+      depth: pick(edit rng, Depth.all),
+      lean: pick(edit rng, Lean.all),
+    },
   }
 }
 

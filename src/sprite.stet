@@ -1,0 +1,86 @@
+// Draws a river in each pose of an act.
+import ./acts { Act, Lake, Pose }
+import ./cloth { Cloth, Lay }
+import ./current { threads_per_repeat }
+import ./drawing { Drawing }
+import ./dyes { cream, indigo }
+import ./figure { Figure, repeats_per_lake }
+import ./geometry { Placement, bow, point, polygon, whole }
+import ./motifs { dot }
+import ./ribbon { Ribbon }
+import ./river { River }
+
+// A pose, and how many repeats of cloth have flowed past the head by then.
+data Beat { pose: Pose, flowed: F64 }
+
+// Counts the water that has left in a lake too, since that didn't drain away at the head.
+fn threads_in(figure: Figure, pose: Pose) -> Int {
+  repeats = pose.course.line().length() / figure.period()
+  shed = if pose.has_shed { repeats_per_lake } else { 0 }
+  whole(repeats * F64(threads_per_repeat) + 0.5) + shed * threads_per_repeat
+}
+
+// Returns a beat for each frame, and one for the frame after the last.
+fn beats(figure: Figure, act: Act) -> List<Beat> {
+  poses = List.filled_by(act.frames + 1, frame => act.pose(figure, frame))
+  lengths = poses.map(pose => threads_in(figure, pose))
+  flow = current.flow(List.filled_by(act.frames, frame => i32(lengths[frame + 1] - lengths[frame])))
+  List.filled_by(poses.size, frame => {
+    Beat { pose: poses[frame], flowed: F64(flow[frame]) / F64(threads_per_repeat) }
+  })
+}
+
+// The cloth is measured from the head, for a ribbon that starts this far behind it.
+fn Beat.lay(self, figure: Figure, behind_head: F64) -> Lay {
+  period = figure.period()
+  Lay { start: behind_head + @flowed * period, period }
+}
+
+// Draws a handle across the lake's two horns, and a tag that hangs from one.
+fn handle(river: River, lake: Ribbon, packed: F64) -> Drawing {
+  var drawing = Drawing {}
+  (left, right) = (lake.at(10.0, 0.0), lake.at(lake.length - 10.0, 0.0))
+  top = left.mix(right, 0.5) + point(0.0, -66.0 * packed)
+  grip = bow(left, top, right, 12)
+  drawing.line(grip, indigo, 10.0)
+  drawing.line(grip, river.palette.bright, 4.5)
+  drawing
+}
+
+fn tag(river: River) -> Drawing {
+  var drawing = Drawing {}
+  card = polygon([(12.0, 0.0), (19.0, -8.0), (40.0, -8.0), (40.0, 8.0), (19.0, 8.0)])
+  drawing.fill(card, cream)
+  drawing.outline(card, indigo, 2.6)
+  drawing.line(polygon([(0.0, 0.0), (18.0, 0.0)]), indigo, 2.2)
+  dot(edit drawing, point(30.0, 0.0), 4.0, river.palette.bold)
+  drawing
+}
+
+fn add_lake(edit frame: Drawing, river: River, cloth: Cloth, beat: Beat, lake: Lake) {
+  oxbow = river.figure.oxbow()
+  var bag = Drawing {}
+  if lake.packed > 0.0 { bag.add(handle(river, oxbow.ribbon, lake.packed)) }
+  bag.add(cloth.dress(oxbow.ribbon, beat.lay(river.figure, oxbow.behind_head)))
+  if lake.packed > 0.0 {
+    horn = oxbow.ribbon.at(oxbow.ribbon.length - 8.0, 0.6)
+    bag.place(tag(river), Placement { at: horn, scale: lake.packed, angle: 0.35 })
+  }
+
+  // The lake turns and shrinks about its own center.
+  center = Placement { ..lake.placement, at: point(0.0, 0.0) }.apply(river.figure.lake_center())
+  frame.place(bag, Placement { ..lake.placement, at: lake.placement.at - center })
+}
+
+fn draw(river: River, cloth: Cloth, beat: Beat) -> Drawing {
+  var frame = Drawing {}
+  if beat.pose.lake is some(lake) { add_lake(edit frame, river, cloth, beat, lake) }
+  body = river.figure.body(beat.pose.course, beat.pose.pinch)
+  frame.add(cloth.dress(body, beat.lay(river.figure, body.length)))
+  frame
+}
+
+pub fn frames(river: River, act: Act) -> List<Drawing> uses nothing {
+  cloth = river.cloth()
+  beats(river.figure, act)[..act.frames].map(beat => draw(river, cloth, beat))
+}

@@ -1,0 +1,80 @@
+import ./drawing { Mark, color }
+import ./every_figure { every_figure }
+import ./figure { cell }
+import ./geometry { Point }
+
+fn river_with(figure: Figure) -> River { River { ..River.named("Ama", 0), figure } }
+
+const marker = color(0x123456)
+
+// A place in the pattern, and which way is downstream there.
+data Arrow { at: Point, way: Point }
+
+// Draws the river with a short arrow for its emblem, and returns where those land on its body.
+fn arrows(river: River, beat: Beat) -> List<Arrow> {
+  var emblem = Drawing {}
+  emblem.line(polygon([(0.0, 0.0), (0.1, 0.0)]), marker, 0.1)
+  cloth = Cloth.new(river.palette, emblem, :drops, 0)
+  frame = draw(river, cloth, Beat { ..beat, pose: Pose { ..beat.pose, lake: none } })
+  frame.marks.filter(mark => mark.color == marker).map(mark => {
+    Arrow { at: mark.points[0], way: (mark.points[1] - mark.points[0]).normalize_or_zero() }
+  })
+}
+
+// The eye follows a motif to the nearest one in the next frame, so this also catches a pattern that
+// moves so far that it seems to go backward.
+test "the pattern is seen to flow downstream, everywhere and in every frame" {
+  (river, act) = (river_with(each(every_figure())), each(Act.all))
+  period = river.figure.period()
+  timeline = beats(river.figure, act)
+  seen = timeline.map(beat => arrows(river, beat))
+  for frame in 0..act.frames {
+    pose = timeline[frame].pose
+    is_parting = timeline[frame + 1].pose.has_shed != pose.has_shed
+    expect seen[frame].size >= 3
+    for arrow in seen[frame] {
+      // These ones are about to leave the body, at the head or in the lake.
+      if (arrow.at - pose.course.bends[7].apex).length() < period / 2.0 { continue }
+      if is_parting
+          and (arrow.at - river.figure.lake_center()).length() < 90.0
+          and (arrow.at.x - 194.0).abs() < 50.0 {
+        continue
+      }
+
+      // One on the far side of a narrow bend points almost the opposite way.
+      alike = seen[frame + 1].filter(next => next.way.dot(arrow.way) > -0.5)
+      next = alike.min_by(next => (next.at - arrow.at).length()) else panic("the pattern vanished")
+      expect (next.at - arrow.at).length() < period / 2.0
+      expect (next.at - arrow.at).dot(arrow.way + next.way) > 0.0
+    }
+  }
+}
+
+fn is_near(a: Mark, b: Mark) -> Bool {
+  a.color == b.color
+    and a.points.size == b.points.size
+    and every at in 0..a.points.size { (a.points[at] - b.points[at]).length() < 0.01 }
+}
+
+test "the frame after a loop's last is its first" {
+  (river, act) = (river_with(each(every_figure())), each(Act.all))
+  timeline = beats(river.figure, act)
+  first = draw(river, river.cloth(), timeline[0]).marks
+  again = draw(river, river.cloth(), timeline[act.frames]).marks
+  expect first.size == again.size
+  expect every at in 0..first.size { is_near(first[at], again[at]) }
+}
+
+test "a waiting river stays inside its cell" {
+  for frame in frames(river_with(each(every_figure())), :wait) {
+    for mark in frame.marks {
+      margin = match mark.style {
+        :fill => 0.0
+        :line(width) => width / 2.0
+      }
+
+      (right, bottom) = (F64(cell.width) - margin, F64(cell.height) - margin)
+      expect mark.points.all(at => margin < at.x < right and margin < at.y < bottom)
+    }
+  }
+}
