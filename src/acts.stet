@@ -1,5 +1,6 @@
 // What a river does, frame by frame. Time is counted in frames from the start of an act.
 import ./course { Course }
+import ./face { Expression }
 import ./figure { Figure }
 import ./geometry { Placement, ease, mix, on_bow, point, ramp, swell }
 
@@ -12,7 +13,9 @@ pub data Lake { placement: Placement, packed: F64 = 1.0 }
 
 pub data Pose {
   course: Course,
+  expression: Expression,
   lake: Lake?,
+  doze: F64 = 0.0,  // how far through a doze it is, from 0 to 1
   pinch: F64 = 0.0,
   has_shed: Bool = false,  // whether a lake has left the river since the act began
 }
@@ -27,6 +30,20 @@ fn steadily(start: F64, end: F64, time: F64) -> F64 {
   mix(ramp(start, end, time), ease(start, end, time), 0.25)
 }
 
+// It yawns and dozes off, wakes when the lake parts, and watches the lake into its place.
+fn waiting_face(time: F64) -> Expression {
+  Expression {
+    lids: 0.5
+      - 0.5 * ease(1.0, 4.0, time)
+      + 0.9 * ease(18.0, 21.0, time)
+      - 0.4 * ease(25.0, 32.0, time),
+    gaze: 0.4 - 1.4 * (ease(10.0, 18.0, time) - ease(23.0, 30.0, time)),
+    yawn: swell(1.0, 9.0, time) + 0.45 * swell(19.0, 24.0, time),
+    smile: 0.4 + 0.5 * swell(24.0, 32.0, time),
+    tilt: -0.2 * swell(0.0, 10.0, time) + 0.2 * swell(7.0, 22.0, time),
+  }
+}
+
 fn gathering(figure: Figure, time: F64) -> Pose {
   // The last lake soaks away before the next one needs its place.
   left = 1.0 - ease(7.0, 17.0, time)
@@ -37,6 +54,8 @@ fn gathering(figure: Figure, time: F64) -> Pose {
 
   Pose {
     course: figure.resting().toward(figure.gathered(), steadily(0.0, pinch_time, time)),
+    expression: waiting_face(time),
+    doze: ramp(6.0, pinch_time, time),
     lake: if left > 0.1 { Lake { placement } } else { none },
     pinch: ease(pinch_time - 4.0, pinch_time, time),
   }
@@ -52,6 +71,7 @@ fn setting_down(figure: Figure, time: F64) -> Pose {
 
   Pose {
     course: figure.cut_off().toward(figure.resting(), steadily(pinch_time + 0.5, 32.0, time)),
+    expression: waiting_face(time),
     lake: Lake { placement, packed: ease(23.0, 27.0, time) },
     has_shed: true,
   }

@@ -18,10 +18,8 @@ test "the river is one ribbon from tail to head, which never folds or crosses it
   figure = each(every_figure())
   for pose in poses(figure, each(Act.all)) {
     body = body_of(figure, pose)
-    expect (body[0].center - pose.course.bends[0].apex).length() < 1e-6
-    expect (
-      body[body.size - 1].center - pose.course.bends[pose.course.bends.size - 1].apex
-    ).length() < 1e-6
+    expect (body[0].center - pose.course.tail()).length() < 1e-6
+    expect (body[body.size - 1].center - pose.course.head()).length() < 1e-6
     for index in 1..body.size - 1 {
       (here, next) = (body[index], body[index + 1])
       step = next.center - here.center
@@ -52,9 +50,7 @@ test "a lake lies clear of its river" {
 test "a waiting river's head stays put while its bends deepen, until one leaves as a lake" {
   figure = each(every_figure())
   waiting = poses(figure, :wait)
-  expect waiting.all(
-    pose => (pose.course.bends[7].apex - waiting[0].course.bends[7].apex).length() < 1e-9
-  )
+  expect waiting.all(pose => (pose.course.head() - waiting[0].course.head()).length() < 1e-9)
   for frame in 1..=20 {
     (before, after) = (waiting[frame - 1].course, waiting[frame].course)
     expect after.line().length() > before.line().length()

@@ -11,6 +11,9 @@ pub fn bend(x: F64, y: F64, radius: F64) -> Bend { Bend { apex: point(x, y), rad
 // a crest, and then troughs and crests take turns.
 pub data Course { bends: List<Bend> }
 
+pub fn Course.tail(self) -> Point { @bends[0].apex }
+pub fn Course.head(self) -> Point { @bends[@bends.size - 1].apex }
+
 pub fn Course.toward(self, other: Course, share: F64) -> Course {
   require @bends.size == other.bends.size
 

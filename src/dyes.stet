@@ -6,6 +6,11 @@ import ./drawing { Color, color }
 pub const indigo = color(0x1a1a52)
 pub const cream = color(0xfff6df)
 
+// Plain water is the same blue for everyone.
+pub const deep_blue = color(0x22307f)
+pub const mid_blue = color(0x2f5cb8)
+pub const pale_blue = color(0x8fc6ea)
+
 pub data Palette { ground: Color, bold: Color, bright: Color }
 
 // Dyes that look good together, whichever of them is the ground.

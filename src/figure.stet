@@ -28,7 +28,7 @@ pub table Lean | shift: F64 {
 // There are few enough figures for the tests to try every frame of each.
 pub data Figure { girth: Girth, depth: Depth, lean: Lean }
 
-const tail = bend(14.0, 132.0, 0.0)
+const tail = bend(21.0, 134.0, 0.0)
 const head = bend(338.0, 126.0, 0.0)
 const neck = point(194.0, 80.0)
 
@@ -43,8 +43,8 @@ pub const repeats_per_lake = 3
 pub fn Figure.resting(self) -> Course {
   bends: List<course.Bend> = [
     tail,
-    bend(44.0, 118.0, 24.0),
-    bend(90.0, 140.0, 30.0),
+    bend(52.0, 117.0, 24.0),
+    bend(95.0, 140.0, 30.0),
     bend(142.0, 110.0, 32.0),
     bend(neck.x + @lean.shift, 103.0 + @depth.drop / 2.0, 30.0),
     bend(246.0, 112.0, 32.0),
@@ -60,8 +60,8 @@ pub fn Figure.gathered(self) -> Course {
   half_neck = @girth.half_width + 0.5
   bends: List<course.Bend> = [
     tail,
-    bend(38.0, 102.0, 18.0),
-    bend(82.0, 146.0, 26.0),
+    bend(43.0, 98.0, 18.0),
+    bend(85.0, 146.0, 24.0),
     bend(neck.x - half_neck - 34.0, neck.y - 34.0, 34.0),
     bend(@lake_center().x, @lake_center().y + lake_radius, lake_radius),
     bend(neck.x + half_neck + 29.0, neck.y - 29.0, 29.0),

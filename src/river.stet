@@ -5,6 +5,7 @@ import unicode
 import ./cloth { Cloth, Trim }
 import ./drawing { Drawing }
 import ./dyes { Palette }
+import ./face { Crown, Habit }
 import ./figure { Depth, Figure, Girth, Lean }
 import ./motifs { Motif, Petals }
 
@@ -15,6 +16,8 @@ pub data River {
   trim: Trim,
   crackle_seed: u64,
   figure: Figure,
+  crown: Crown,
+  habit: Habit,
 }
 
 // Names that differ only in case, in spaces at their ends or in how an accent was typed are the
@@ -37,6 +40,8 @@ pub fn River.named(name: Str, seed: Int) -> River uses nothing {
       depth: pick(edit rng, Depth.all),
       lean: pick(edit rng, Lean.all),
     },
+    crown: pick(edit rng, Crown.all),
+    habit: pick(edit rng, Habit.all),
   }
 }
 

@@ -2,8 +2,8 @@
 import math { pi }
 import random
 import ./crackle { crack }
-import ./drawing { Drawing, Extent, Panel, Picture, color }
-import ./dyes { cream, indigo }
+import ./drawing { Drawing, Extent, Panel, Picture }
+import ./dyes { cream, deep_blue, indigo, mid_blue, pale_blue }
 import ./geometry { Placement, Point, arc, circle, heading, point }
 import ./motifs { dot }
 import ./river { River }
@@ -11,10 +11,6 @@ import ./seating { Seating }
 
 const tile_side = 512
 const tile_extent = Extent { width: tile_side, height: tile_side }
-
-const deep_blue = color(0x22307f)
-const mid_blue = color(0x2f5cb8)
-const pale_blue = color(0x8fc6ea)
 
 const middle = point(0.0, 0.0)
 

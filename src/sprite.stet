@@ -4,11 +4,13 @@ import ./cloth { Cloth, Lay }
 import ./current { threads_per_repeat }
 import ./drawing { Drawing }
 import ./dyes { cream, indigo }
+import ./face
 import ./figure { Figure, repeats_per_lake }
 import ./geometry { Placement, bow, point, polygon, whole }
 import ./motifs { dot }
 import ./ribbon { Ribbon }
 import ./river { River }
+import ./water
 
 // A pose, and how many repeats of cloth have flowed past the head by then.
 data Beat { pose: Pose, flowed: F64 }
@@ -60,8 +62,10 @@ fn tag(river: River) -> Drawing {
 fn add_lake(edit frame: Drawing, river: River, cloth: Cloth, beat: Beat, lake: Lake) {
   oxbow = river.figure.oxbow()
   var bag = Drawing {}
+  lay = beat.lay(river.figure, oxbow.behind_head)
+  bag.add(water.shallows(oxbow.ribbon, lay))
   if lake.packed > 0.0 { bag.add(handle(river, oxbow.ribbon, lake.packed)) }
-  bag.add(cloth.dress(oxbow.ribbon, beat.lay(river.figure, oxbow.behind_head)))
+  bag.add(cloth.dress(oxbow.ribbon, lay))
   if lake.packed > 0.0 {
     horn = oxbow.ribbon.at(oxbow.ribbon.length - 8.0, 0.6)
     bag.place(tag(river), Placement { at: horn, scale: lake.packed, angle: 0.35 })
@@ -76,7 +80,18 @@ fn draw(river: River, cloth: Cloth, beat: Beat) -> Drawing {
   var frame = Drawing {}
   if beat.pose.lake is some(lake) { add_lake(edit frame, river, cloth, beat, lake) }
   body = river.figure.body(beat.pose.course, beat.pose.pinch)
-  frame.add(cloth.dress(body, beat.lay(river.figure, body.length)))
+  lay = beat.lay(river.figure, body.length)
+  frame.add(water.shallows(body, lay))
+  frame.add(water.spring(beat.pose.course.tail(), lay.start / lay.period))
+  frame.add(cloth.dress(body, lay))
+
+  (at, expression) = (beat.pose.course.head(), beat.pose.expression)
+  frame.place(face.head(river.palette, river.crown, expression), Placement {
+    at,
+    angle: expression.tilt,
+  })
+
+  frame.place(river.habit.signs(river.palette, beat.pose.doze), Placement { at })
   frame
 }
 

@@ -34,7 +34,7 @@ test "the pattern is seen to flow downstream, everywhere and in every frame" {
     expect seen[frame].size >= 3
     for arrow in seen[frame] {
       // These ones are about to leave the body, at the head or in the lake.
-      if (arrow.at - pose.course.bends[7].apex).length() < period / 2.0 { continue }
+      if (arrow.at - pose.course.head()).length() < period / 2.0 { continue }
       if is_parting
           and (arrow.at - river.figure.lake_center()).length() < 90.0
           and (arrow.at.x - 194.0).abs() < 50.0 {
