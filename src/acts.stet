@@ -1,11 +1,16 @@
 // What a river does, frame by frame. Time is counted in frames from the start of an act.
 import ./course { Course }
+import ./current { Drift }
 import ./face { Expression }
 import ./figure { Figure }
 import ./geometry { Placement, ease, mix, on_bow, point, ramp, swell }
 
-pub table Act | frames: Size {
-  wait        | 32
+// A shuffling river's tail slides back in its cell, so its current has to be quicker to outrun
+// that.
+pub table Act | frames: Size | drift: Drift {
+  wait        | 32           | 50
+  shuffle     | 16           | 90
+  nod         | 24           | 50
 }
 
 // As `packed` goes from 0 to 1, a lake gets its handle and its tag.
@@ -17,6 +22,8 @@ pub data Pose {
   lake: Lake?,
   doze: F64 = 0.0,  // how far through a doze it is, from 0 to 1
   pinch: F64 = 0.0,
+  stride: F64 = 0.0,       // how far through a step forward it is, from 0 to 1
+  passer: F64? = none,     // where the head of a river that's going by has got to
   has_shed: Bool = false,  // whether a lake has left the river since the act began
 }
 
@@ -77,6 +84,57 @@ fn setting_down(figure: Figure, time: F64) -> Pose {
   }
 }
 
+// It draws its tail up like a caterpillar, and then pushes its head out. It stays in its cell, and
+// the ground slides back instead.
+fn shuffling(figure: Figure, time: F64) -> Pose {
+  (bunch, reach) = (swell(0.0, 12.0, time), swell(6.0, 16.0, time))
+  course = figure.resting().moved((apex, along) => {
+    hump = swell(0.0, 1.0, along).sqrt() * (0.8 * bunch - 0.2 * reach)
+    forward = 24.0 * bunch * (1.0 - along) + (8.0 * reach - 8.0 * bunch) * along
+    apex + point(forward, (apex.y - 136.0) * hump - 9.0 * reach * along * along)
+  })
+
+  // The luggage is late to follow, and hops to catch up.
+  hop = swell(8.0, 16.0, time)
+  behind = 44.0 * (ease(0.0, 9.0, time) - ease(9.0, 16.0, time))
+  placement = Placement { ..luggage, at: luggage.at - point(behind, 12.0 * hop), angle: 0.3 * hop }
+  Pose {
+    course,
+    expression: Expression {
+      lids: 0.5 - 0.3 * bunch + 0.2 * reach,
+      gaze: 0.4 + 0.6 * swell(0.0, 16.0, time),
+      tilt: 0.12 * bunch - 0.14 * reach,
+    },
+    lake: Lake { placement },
+    stride: time / 16.0,
+  }
+}
+
+// It makes room for a smaller river, which draws level, gets two nods and hurries on.
+fn nodding(figure: Figure, time: F64) -> Pose {
+  aside = ease(0.0, 5.0, time) - ease(19.0, 24.0, time)
+  nod = swell(7.0, 13.0, time) + swell(12.0, 18.0, time)
+  course = figure.resting().moved((apex, along) => {
+    apex + point(0.0, 16.0 * aside * along + 14.0 * nod * along * along)
+  })
+
+  passer = mix(-20.0, 250.0, ease(-2.0, 10.0, time)) + 360.0 * ramp(13.0, 24.0, time).powi(2)
+  Pose {
+    course,
+    expression: Expression {
+      lids: mix(0.5 + 0.4 * aside, 0.0, ramp(0.0, 0.6, nod)),
+      gaze: 0.4
+        - 1.4 * ease(0.0, 3.0, time)
+        + 2.0 * ease(12.0, 19.0, time)
+        - 0.6 * ease(21.0, 24.0, time),
+      smile: 0.4 + 0.6 * swell(4.0, 24.0, time),
+      tilt: 0.6 * nod - 0.2 * aside,
+    },
+    lake: Lake { placement: Placement { ..luggage, at: luggage.at + point(-10.0, 10.0) * aside } },
+    passer: if 0.0 < time < 24.0 { passer } else { none },
+  }
+}
+
 // The frame after an act's last one is where it would go next, which for a loop is its first.
 pub fn Act.pose(self, figure: Figure, frame: Size) -> Pose {
   require frame <= @frames
@@ -84,5 +142,7 @@ pub fn Act.pose(self, figure: Figure, frame: Size) -> Pose {
   time = F64(frame)
   match self {
     :wait => if time <= pinch_time { gathering(figure, time) } else { setting_down(figure, time) }
+    :shuffle => shuffling(figure, time)
+    :nod => nodding(figure, time)
   }
 }

@@ -25,6 +25,15 @@ pub fn Course.toward(self, other: Course, share: F64) -> Course {
   Course { bends }
 }
 
+// Moves each bend. `move` is given its apex, and how far along it is, from 0 at the tail to 1.
+pub fn Course.moved(self, move: fn(Point, F64) -> Point) -> Course {
+  bends = List.filled_by(@bends.size, index => {
+    Bend { ..@bends[index], apex: move(@bends[index].apex, F64(index) / F64(@bends.size - 1)) }
+  })
+
+  Course { bends }
+}
+
 // Returns 1 for a crest, where the river turns clockwise, and -1 for a trough.
 fn turning(index: Int) -> F64 {
   if index % 2 == 1 { 1.0 } else { -1.0 }

@@ -4,7 +4,7 @@
 pub const threads_per_repeat = 1000
 
 // The least that the cloth flows from one frame to the next.
-pub const drift = 50
+pub type Drift = Int where 0 < it < threads_per_repeat
 
 // How much longer the river gets from one frame to the next. It's negative if the river shortens.
 pub type Growths = List<i32> where it.size > 0
@@ -12,7 +12,7 @@ pub type Growths = List<i32> where it.size > 0
 // Returns how much cloth has flowed past the head by each frame, and lastly by the time that the
 // loop starts again. A growing river is fed from its tail, and a shrinking one drains at its head,
 // so that neither end has to run backward.
-pub fn flow(growths: Growths) -> List<Int> {
+pub fn flow(growths: Growths, drift: Drift) -> List<Int> {
   claim result.size == growths.size + 1
 
   // The cloth moves downstream past the head, and comes in at the tail, in every frame.
@@ -39,6 +39,6 @@ pub fn flow(growths: Growths) -> List<Int> {
   List.filled_by(needed.size, frame => needed[frame] + spare * frame / growths.size)
 }
 
-expect flow([0, 0, 0, 0]) == [0, 250, 500, 750, 1000]
-expect flow([400, -400]) == [0, 300, 1000]
-expect flow([-950]) == [0, 1000]
+expect flow([0, 0, 0, 0], 50) == [0, 250, 500, 750, 1000]
+expect flow([400, -400], 50) == [0, 300, 1000]
+expect flow([-950], 50) == [0, 1000]

@@ -45,6 +45,13 @@ pub fn River.named(name: Str, seed: Int) -> River uses nothing {
   }
 }
 
+// The river that this one nods ahead. It has the same dyes in other places, so it never looks the
+// same.
+pub fn River.stranger(self) -> River {
+  palette = Palette { ground: @palette.bold, bold: @palette.bright, bright: @palette.ground }
+  River { ..River.named("stranger {@crackle_seed}", 0), palette }
+}
+
 pub fn River.emblem(self) -> Drawing { @motif.emblem(@palette, @petals) }
 
 pub fn River.cloth(self) -> Cloth { Cloth.new(@palette, @emblem(), @trim, @crackle_seed) }

@@ -3,17 +3,17 @@ import ./acts { Act, Lake, Pose }
 import ./cloth { Cloth, Lay }
 import ./current { threads_per_repeat }
 import ./drawing { Drawing }
-import ./dyes { cream, indigo }
+import ./dyes { cream, indigo, mid_blue }
 import ./face
 import ./figure { Figure, repeats_per_lake }
-import ./geometry { Placement, bow, point, polygon, whole }
+import ./geometry { Placement, bow, point, polygon, swell, whole }
 import ./motifs { dot }
 import ./ribbon { Ribbon }
 import ./river { River }
 import ./water
 
 // A pose, and how many repeats of cloth have flowed past the head by then.
-data Beat { pose: Pose, flowed: F64 }
+data Beat { frame: Size, pose: Pose, flowed: F64 }
 
 // Counts the water that has left in a lake too, since that didn't drain away at the head.
 fn threads_in(figure: Figure, pose: Pose) -> Int {
@@ -26,9 +26,10 @@ fn threads_in(figure: Figure, pose: Pose) -> Int {
 fn beats(figure: Figure, act: Act) -> List<Beat> {
   poses = List.filled_by(act.frames + 1, frame => act.pose(figure, frame))
   lengths = poses.map(pose => threads_in(figure, pose))
-  flow = current.flow(List.filled_by(act.frames, frame => i32(lengths[frame + 1] - lengths[frame])))
+  growths = List.filled_by(act.frames, frame => i32(lengths[frame + 1] - lengths[frame]))
+  flow = current.flow(growths, act.drift)
   List.filled_by(poses.size, frame => {
-    Beat { pose: poses[frame], flowed: F64(flow[frame]) / F64(threads_per_repeat) }
+    Beat { frame, pose: poses[frame], flowed: F64(flow[frame]) / F64(threads_per_repeat) }
   })
 }
 
@@ -76,8 +77,33 @@ fn add_lake(edit frame: Drawing, river: River, cloth: Cloth, beat: Beat, lake: L
   frame.place(bag, Placement { ..lake.placement, at: lake.placement.at - center })
 }
 
+// Tufts of grass slide back under a river that's stepping forward.
+fn add_ground(edit frame: Drawing, stride: F64) {
+  size = swell(0.0, 1.0, stride).sqrt()
+  if size == 0.0 { return }
+  var tuft = Drawing {}
+  for tip in polygon([(-7.0, -8.0), (0.0, -12.0), (7.0, -8.0)]) {
+    tuft.line([point(0.3 * tip.x, 0.0), tip], mid_blue, 2.2)
+  }
+
+  for root in polygon([(100.0, 196.0), (165.0, 222.0), (222.0, 196.0)]) {
+    frame.place(tuft, Placement { at: root - point(70.0 * stride, 0.0), scale: size })
+  }
+}
+
+// A passing river is drawn at half size, shuffling along the top of the cell.
+fn add_passer(edit frame: Drawing, passer: River, x: F64, count: Size) {
+  beat = beats(passer.figure, :shuffle)[count % Act.shuffle.frames]
+  expression = face.Expression { lids: 0.8, gaze: 1.0, smile: 0.9, tilt: beat.pose.expression.tilt }
+  pose = Pose { course: beat.pose.course, expression, lake: none }
+  at = point(x, 44.0) - passer.figure.resting().head() * 0.5
+  frame.place(draw(passer, passer.cloth(), Beat { ..beat, pose }), Placement { at, scale: 0.5 })
+}
+
 fn draw(river: River, cloth: Cloth, beat: Beat) -> Drawing {
   var frame = Drawing {}
+  add_ground(edit frame, beat.pose.stride)
+  if beat.pose.passer is some(x) { add_passer(edit frame, river.stranger(), x, beat.frame) }
   if beat.pose.lake is some(lake) { add_lake(edit frame, river, cloth, beat, lake) }
   body = river.figure.body(beat.pose.course, beat.pose.pinch)
   lay = beat.lay(river.figure, body.length)

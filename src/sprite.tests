@@ -15,7 +15,7 @@ fn arrows(river: River, beat: Beat) -> List<Arrow> {
   var emblem = Drawing {}
   emblem.line(polygon([(0.0, 0.0), (0.1, 0.0)]), marker, 0.1)
   cloth = Cloth.new(river.palette, emblem, :drops, 0)
-  frame = draw(river, cloth, Beat { ..beat, pose: Pose { ..beat.pose, lake: none } })
+  frame = draw(river, cloth, Beat { ..beat, pose: Pose { ..beat.pose, lake: none, passer: none } })
   frame.marks.filter(mark => mark.color == marker).map(mark => {
     Arrow { at: mark.points[0], way: (mark.points[1] - mark.points[0]).normalize_or_zero() }
   })
@@ -65,8 +65,10 @@ test "the frame after a loop's last is its first" {
   expect every at in 0..first.size { is_near(first[at], again[at]) }
 }
 
-test "a waiting river stays inside its cell" {
-  for frame in frames(river_with(each(every_figure())), :wait) {
+test "a river and its luggage stay inside their cell" {
+  river = river_with(each(every_figure()))
+  for beat in beats(river.figure, each(Act.all)) {
+    frame = draw(river, river.cloth(), Beat { ..beat, pose: Pose { ..beat.pose, passer: none } })
     for mark in frame.marks {
       margin = match mark.style {
         :fill => 0.0
@@ -77,4 +79,11 @@ test "a waiting river stays inside its cell" {
       expect mark.points.all(at => margin < at.x < right and margin < at.y < bottom)
     }
   }
+}
+
+test "the river that's nodded ahead comes from behind, and leaves in front" {
+  river = river_with(each(every_figure()))
+  places = beats(river.figure, :nod).filter_map(beat => beat.pose.passer)
+  expect places.is_sorted() and places[0] < 30.0 and places[places.size - 1] > 500.0
+  expect river.stranger().palette.ground != river.palette.ground
 }
