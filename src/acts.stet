@@ -7,14 +7,18 @@ import ./geometry { Placement, ease, mix, on_bow, point, ramp, swell }
 
 // A shuffling river's tail slides back in its cell, so its current has to be quicker to outrun
 // that.
-pub table Act | frames: Size | drift: Drift {
-  wait        | 32           | 50
-  shuffle     | 16           | 90
-  nod         | 24           | 50
+pub table Act | frames: Size | drift: Drift | loops: Bool {
+  wait        | 32           | 50           | true
+  shuffle     | 16           | 90           | true
+  nod         | 24           | 50           | true
+  enter       | 16           | 90           | false
 }
 
 // As `packed` goes from 0 to 1, a lake gets its handle and its tag.
 pub data Lake { placement: Placement, packed: F64 = 1.0 }
+
+// Where the sea begins, and how far from the head the river's motif has spread through it.
+pub data Tide { edge: F64, dyed_within: F64 }
 
 pub data Pose {
   course: Course,
@@ -22,6 +26,8 @@ pub data Pose {
   lake: Lake?,
   doze: F64 = 0.0,  // how far through a doze it is, from 0 to 1
   pinch: F64 = 0.0,
+  flare: F64 = 0.0,
+  tide: Tide? = none,
   stride: F64 = 0.0,       // how far through a step forward it is, from 0 to 1
   passer: F64? = none,     // where the head of a river that's going by has got to
   has_shed: Bool = false,  // whether a lake has left the river since the act began
@@ -135,6 +141,24 @@ fn nodding(figure: Figure, time: F64) -> Pose {
   }
 }
 
+// The view follows the river, so the sea slides in and the luggage is left behind on the shore.
+fn entering(figure: Figure, time: F64) -> Pose {
+  arrived = ease(-1.0, 12.0, time) - ease(-1.0, 12.0, 0.0)
+  Pose {
+    course: figure.resting().toward(figure.stretched(), ease(1.0, 13.0, time)),
+    expression: Expression {
+      lids: 0.5 + 0.5 * ease(0.0, 2.0, time) - ease(3.0, 6.0, time),
+      gaze: 0.4 + 0.6 * ease(0.0, 2.0, time),
+      yawn: swell(5.0, 12.0, time),
+      smile: 0.4 + 0.6 * ease(0.0, 12.0, time),
+      tilt: -0.35 * ease(4.0, 12.0, time),
+    },
+    lake: Lake { placement: Placement { ..luggage, at: luggage.at - point(200.0 * arrived, 0.0) } },
+    flare: ease(6.0, 14.0, time),
+    tide: Tide { edge: 385.0 - 200.0 * arrived, dyed_within: 170.0 * ramp(5.0, 14.0, time) },
+  }
+}
+
 // The frame after an act's last one is where it would go next, which for a loop is its first.
 pub fn Act.pose(self, figure: Figure, frame: Size) -> Pose {
   require frame <= @frames
@@ -144,5 +168,6 @@ pub fn Act.pose(self, figure: Figure, frame: Size) -> Pose {
     :wait => if time <= pinch_time { gathering(figure, time) } else { setting_down(figure, time) }
     :shuffle => shuffling(figure, time)
     :nod => nodding(figure, time)
+    :enter => entering(figure, time)
   }
 }

@@ -6,7 +6,7 @@ fn poses(figure: Figure, act: Act) -> List<Pose> {
 }
 
 fn body_of(figure: Figure, pose: Pose) -> List<Section> {
-  figure.body(pose.course, pose.pinch).sections
+  figure.body(pose.course, pose.pinch, pose.flare).sections
 }
 
 // The dry land between two sections.
@@ -74,4 +74,16 @@ test "no bend jumps from one frame to the next, apart from the one that's cut of
       expect (after.course.bends[index].apex - from.apex).length() < 10.0
     }
   }
+}
+
+test "a river ends stretched out in the sea with its eyes closed, and its lake on the shore" {
+  figure = each(every_figure())
+  last = Act.enter.pose(figure, Act.enter.frames - 1)
+  (head, tail) = (last.course.head(), last.course.tail())
+  expect last.course.line().length() < 1.01 * (head - tail).length()
+  expect last.expression.lids == 0.0
+  expect last.tide is some(tide)
+    and tide.edge + 100.0 < head.x
+    and last.lake is some(lake)
+    and lake.placement.at.x + 50.0 < tide.edge
 }

@@ -21,6 +21,8 @@ pub data Expression {
   tilt: F64 = 0.0,  // clockwise, so a nod is positive
 }
 
+pub const head_radius = 32.0
+
 const skin = color(0xd9f0fa)
 const eyelid = color(0xa9d4f0)
 const blush = color(0xff8f8a)
@@ -129,7 +131,7 @@ pub fn head(palette: Palette, crown: Crown, expression: Expression) -> Drawing {
   head.place(crown.draw(palette), Placement { at: point(-7.0, -30.0), angle: -0.22 })
 
   // A wrap of the river's own cloth frames the face.
-  patch(edit head, circle(point(0.0, 0.0), 32.0, 36), palette.ground, 2.8)
+  patch(edit head, circle(point(0.0, 0.0), head_radius, 36), palette.ground, 2.8)
   for index in 0..9 {
     at = heading(0.33 * tau + 0.064 * tau * F64(index)) * 26.0
     dot(edit head, at, 3.3, indigo)

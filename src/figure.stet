@@ -80,6 +80,11 @@ pub fn Figure.cut_off(self) -> Course {
   course
 }
 
+// At full stretch, with its head in the sea.
+pub fn Figure.stretched(self) -> Course {
+  @resting().moved((apex, along) => point(apex.x + 5.0 * along, 144.0 + 0.16 * (apex.y - 128.0)))
+}
+
 pub fn Figure.lake_center(self) -> Point { neck + point(@lean.shift, @depth.drop) }
 
 // The length of one repeat of this river's cloth.
@@ -93,13 +98,16 @@ fn lake_ends(line: Line) -> (F64, F64) {
   (apex - 2.45 * lake_radius, apex + 2.45 * lake_radius)
 }
 
-// As `pinch` goes from 0 to 1, the ribbon narrows at the two places where the lake will part.
-pub fn Figure.body(self, course: Course, pinch: F64) -> Ribbon {
+// As `pinch` goes from 0 to 1, the ribbon narrows at the two places where the lake will part. As
+// `flare` does, it widens toward the head, into an estuary.
+pub fn Figure.body(self, course: Course, pinch: F64, flare: F64) -> Ribbon {
   line = course.line()
   (start, end) = lake_ends(line)
   Ribbon.along(line, 0.0, line.length(), distance => {
     waist = swell(start - 36.0, start + 24.0, distance) + swell(end - 24.0, end + 36.0, distance)
-    @girth.half_width * mix(0.3, 1.0, ease(-25.0, 75.0, distance)) * (1.0 - 0.5 * pinch * waist)
+    taper = mix(0.3, 1.0, ease(-25.0, 75.0, distance))
+    mouth = 1.0 + 0.5 * flare * ease(100.0, 280.0, distance)
+    @girth.half_width * taper * mouth * (1.0 - 0.5 * pinch * waist)
   })
 }
 

@@ -4,7 +4,7 @@ import random
 import ./crackle { crack }
 import ./drawing { Drawing, Extent, Panel, Picture }
 import ./dyes { cream, deep_blue, indigo, mid_blue, pale_blue }
-import ./geometry { Placement, Point, arc, circle, heading, point }
+import ./geometry { Placement, Point, arc, circle, heading, point, whole }
 import ./motifs { dot }
 import ./river { River }
 import ./seating { Seating }
@@ -31,7 +31,9 @@ fn plain_wave() -> Drawing {
   wave
 }
 
-fn guest_wave(guest: River) -> Drawing {
+// The emblem is turned back by the angle at which the wave will be placed, so that it stays
+// upright.
+fn guest_wave(guest: River, angle: F64 = 0.0) -> Drawing {
   var wave = Drawing {}
   for (radius, dye) in [
     (1.0, indigo),
@@ -45,7 +47,7 @@ fn guest_wave(guest: River) -> Drawing {
   for side in [-1.0, 1.0] { dot(edit wave, point(0.66 * side, -0.2), 0.06, indigo) }
 
   dot(edit wave, point(0.0, 0.42), 0.06, indigo)
-  wave.place(guest.emblem(), Placement { at: point(0.0, -0.26), scale: 0.53 })
+  wave.place(guest.emblem(), Placement { at: point(0.0, -0.26), scale: 0.53, angle: -angle })
   wave
 }
 
@@ -90,6 +92,30 @@ fn tile_drawing(guests: [River], seed: Int) -> Drawing {
   }
 
   add_crackle(edit sea, seed)
+  sea
+}
+
+const shore_wave_radius = 36.0
+
+// Draws the same cloth as a sea that fills `extent` to the right of `edge`, with its waves rolling
+// toward the rivers. A wave only carries a motif if `is_dyed` says so of its center.
+pub fn shore(guests: [River], extent: Extent, edge: F64, is_dyed: fn(Point) -> Bool) -> Drawing {
+  seating = Seating.new(guests.size)
+  (radius, angle) = (shore_wave_radius, -pi / 2.0)
+  plain = plain_wave()
+  var sea = Drawing {}
+  for rank in 0..=whole((F64(extent.width) - edge) / radius) {
+    for place in 0..=whole(F64(extent.height) / (2.0 * radius)) {
+      at = point(edge + F64(rank + 1) * radius, F64(2 * place + rank % 2) * radius)
+      placement = Placement { at, scale: radius, angle }
+      if rank % 2 == 1 and is_dyed(at) {
+        sea.place(guest_wave(guests[seating.guest_at(place, rank / 2)], angle), placement)
+      } else {
+        sea.place(plain, placement)
+      }
+    }
+  }
+
   sea
 }
 

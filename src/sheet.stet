@@ -25,7 +25,7 @@ pub fn sheet(name: Str, seed: Int) -> Picture uses nothing {
 test "a sheet has each act's frames in reading order, and is the same every time" {
   picture = sheet("Ama", 0)
   expect picture == sheet("Ama", 0)
-  expect picture.extent == Extent { width: 3072, height: 2592 }
+  expect picture.extent == Extent { width: 3072, height: 3168 }
   expect (picture.panels[9].left, picture.panels[9].top) == (384, 288)
   expect picture.panels[9].frames[0] == sprite.frames(River.named("Ama", 0), :wait)[9]
 }

@@ -3,13 +3,14 @@ import ./acts { Act, Lake, Pose }
 import ./cloth { Cloth, Lay }
 import ./current { threads_per_repeat }
 import ./drawing { Drawing }
-import ./dyes { cream, indigo, mid_blue }
+import ./dyes { cream, indigo, mid_blue, pale_blue }
 import ./face
-import ./figure { Figure, repeats_per_lake }
+import ./figure { Figure, cell, repeats_per_lake }
 import ./geometry { Placement, bow, point, polygon, swell, whole }
 import ./motifs { dot }
 import ./ribbon { Ribbon }
 import ./river { River }
+import ./sea
 import ./water
 
 // A pose, and how many repeats of cloth have flowed past the head by then.
@@ -103,11 +104,17 @@ fn add_passer(edit frame: Drawing, passer: River, x: F64, count: Size) {
 fn draw(river: River, cloth: Cloth, beat: Beat) -> Drawing {
   var frame = Drawing {}
   add_ground(edit frame, beat.pose.stride)
+  if beat.pose.tide is some(tide) {
+    head = beat.pose.course.head()
+    frame.add(sea.shore([river], cell, tide.edge, at => (at - head).length() < tide.dyed_within))
+  }
+
   if beat.pose.passer is some(x) { add_passer(edit frame, river.stranger(), x, beat.frame) }
   if beat.pose.lake is some(lake) { add_lake(edit frame, river, cloth, beat, lake) }
-  body = river.figure.body(beat.pose.course, beat.pose.pinch)
+  body = river.figure.body(beat.pose.course, beat.pose.pinch, beat.pose.flare)
   lay = beat.lay(river.figure, body.length)
   frame.add(water.shallows(body, lay))
+  dot(edit frame, beat.pose.course.head(), face.head_radius + 5.0, pale_blue)
   frame.add(water.spring(beat.pose.course.tail(), lay.start / lay.period))
   frame.add(cloth.dress(body, lay))
 

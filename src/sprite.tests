@@ -1,6 +1,5 @@
 import ./drawing { Mark, color }
 import ./every_figure { every_figure }
-import ./figure { cell }
 import ./geometry { Point }
 
 fn river_with(figure: Figure) -> River { River { ..River.named("Ama", 0), figure } }
@@ -56,19 +55,25 @@ fn is_near(a: Mark, b: Mark) -> Bool {
     and every at in 0..a.points.size { (a.points[at] - b.points[at]).length() < 0.01 }
 }
 
-test "the frame after a loop's last is its first" {
+test "the frame after a loop's last is its first, and every act starts from that frame" {
   (river, act) = (river_with(each(every_figure())), each(Act.all))
+  rest = frames(river, :wait)[0].marks
   timeline = beats(river.figure, act)
-  first = draw(river, river.cloth(), timeline[0]).marks
-  again = draw(river, river.cloth(), timeline[act.frames]).marks
-  expect first.size == again.size
-  expect every at in 0..first.size { is_near(first[at], again[at]) }
+  for frame in [0, if act.loops { act.frames } else { 0 }] {
+    marks = draw(river, river.cloth(), timeline[frame]).marks
+    expect marks.size == rest.size
+    expect every at in 0..rest.size { is_near(marks[at], rest[at]) }
+  }
 }
 
 test "a river and its luggage stay inside their cell" {
   river = river_with(each(every_figure()))
   for beat in beats(river.figure, each(Act.all)) {
-    frame = draw(river, river.cloth(), Beat { ..beat, pose: Pose { ..beat.pose, passer: none } })
+    frame = draw(river, river.cloth(), Beat {
+      ..beat,
+      pose: Pose { ..beat.pose, passer: none, tide: none },
+    })
+
     for mark in frame.marks {
       margin = match mark.style {
         :fill => 0.0
