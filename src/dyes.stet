@@ -6,6 +6,9 @@ import ./drawing { Color, color }
 pub const indigo = color(0x1a1a52)
 pub const cream = color(0xfff6df)
 
+// The unbleached cotton that the rivers lie on.
+pub const cotton = color(0xf4e9d0)
+
 // Plain water is the same blue for everyone.
 pub const deep_blue = color(0x22307f)
 pub const mid_blue = color(0x2f5cb8)

@@ -2,8 +2,10 @@
 import cli
 import io
 import unicode
+import ./acts { Act }
 import ./drawing { Picture }
 import ./ppm
+import ./scenes
 import ./sea
 import ./sheet
 import ./svg
@@ -17,8 +19,16 @@ data Options {
 }
 
 type Command =
-  | sheet(name: Name)  // draw a river's animation sheet
-  | sea(names: Names)  // draw the sea tile that these names share
+  | sheet(name: Name)       // draw a river's animation sheet
+  | sea(names: Names)       // draw the sea tile that these names share
+  | queue(names: Names)     // draw them all waiting by the sea, which moves in SVG
+  | play(name: Name, Play)  // animate one river, in SVG
+
+data Play {
+  act: Act?,  // loop this act, instead of the whole story
+}
+
+Play is cli.Cli { act as "--act" }
 
 type Format = svg | ppm
 type Name = Text where not unicode.trim(it).is_empty(), "can't be blank"
@@ -39,6 +49,8 @@ fn run(options: Options) {
   picture = match options.command {
     :sheet(name) => sheet.sheet(name, options.seed)
     :sea(names) => sea.tile(names, options.seed)
+    :queue(names) => scenes.queue(names, options.seed)
+    :play(name, play) => scenes.play(name, options.seed, play.act)
   }
 
   io.save_or_print(options.out?.path(), add => add(encode(picture, options.format)))

@@ -25,3 +25,11 @@ test "a picture that can't be saved exits with 1" with scenarios {
       == CommandResult { exit_code: 1, stderr: "rivers: \"no/sea.svg\": no such file or folder\n" }
   })
 }
+
+test "each command draws its own picture, from the seed that's given" with scenarios {
+  with_tool(() => {
+    expect run_command("sheet Ama -s 4").stdout == svg.encode(sheet.sheet("Ama", 4))
+    expect run_command("queue Ama -s 4").stdout == svg.encode(scenes.queue(["Ama"], 4))
+    expect run_command("play Ama --act nod -s 4").stdout == svg.encode(scenes.play("Ama", 4, :nod))
+  })
+}

@@ -1,10 +1,8 @@
 // Paints a picture into pixels, and writes them as binary PPM.
 import parallel
-import ./drawing { Color, Drawing, Extent, Mark, Picture, color }
+import ./drawing { Color, Drawing, Extent, Mark, Picture }
+import ./dyes { cotton }
 import ./geometry { Point, mix, point, whole }
-
-// PPM has no transparency, so this shows wherever a picture has no backdrop.
-const unbleached_cotton = color(0xf4e9d0)
 
 // Each row of pixels is crossed at this many heights, to smooth a fill's edges.
 const scans_per_row = 4
@@ -149,9 +147,9 @@ fn Canvas.paste(edit self, piece: Canvas, left: Size, top: Size) {
   }
 }
 
-// PPM can't move, so each panel shows its first frame.
+// PPM can't move or be transparent, so each panel shows its first frame, on some backdrop.
 pub fn encode(picture: Picture) -> List<u8> {
-  backdrop = picture.backdrop else unbleached_cotton
+  backdrop = picture.backdrop else cotton
   pieces = parallel.map(picture.panels, panel => paint(panel.frames[0], panel.extent, backdrop))
   var canvas = Canvas.new(picture.extent, backdrop)
   for index, panel in picture.panels { canvas.paste(pieces[index], panel.left, panel.top) }

@@ -1,4 +1,4 @@
-import ./drawing { Panel }
+import ./drawing { Panel, color }
 import ./geometry { circle, polygon }
 
 const black = color(0x000000)
