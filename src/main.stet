@@ -5,20 +5,25 @@ import unicode
 import ./acts { Act }
 import ./drawing { Picture }
 import ./ppm
+import ./river
 import ./scenes
 import ./sea
 import ./sheet
 import ./svg
 
+// At four bytes each, this many still fit in a file's name.
+const most_chars_in_file_name = 50
+
 // Turns names into patient, cloth-patterned rivers.
 data Options {
-  seed: Int = 0,  // another seed gives every name another river
-  format: Format = :svg,
-  out: cli.File?,  // save here instead of printing
+  seed: Int = 0,          // another seed gives every name another river
+  format: Format = :svg,  // how to write pictures
+  out: cli.File?,         // save here instead of printing
   command: Command,
-}
+} where command is not :all(_) or out is not none, "all needs a folder, as in --out family"
 
 type Command =
+  | all(names: Names)       // save each sheet, the sea and the queue in the folder --out
   | sheet(name: Name)       // draw a river's animation sheet
   | sea(names: Names)       // draw the sea tile that these names share
   | queue(names: Names)     // draw them all waiting by the sea, which moves in SVG
@@ -45,15 +50,41 @@ fn encode(picture: Picture, format: Format) -> List<u8> {
   }
 }
 
-fn run(options: Options) {
-  picture = match options.command {
-    :sheet(name) => sheet.sheet(name, options.seed)
-    :sea(names) => sea.tile(names, options.seed)
-    :queue(names) => scenes.queue(names, options.seed)
-    :play(name, play) => scenes.play(name, options.seed, play.act)
+// Names can hold anything, so a file gets its river's place in the queue and the name's letters.
+fn sheet_file_stem(place: Size, name: Str) -> Text {
+  var stem = "{place + 1}-"
+  for char in river.key(name).char_list().first_items(most_chars_in_file_name) {
+    stem.push_char(if unicode.is_letter(char) or unicode.is_digit(char) { char } else { '_' })
   }
 
-  io.save_or_print(options.out?.path(), add => add(encode(picture, options.format)))
+  stem
+}
+
+fn save_all(folder: Path, names: Names, seed: Int, format: Format) {
+  io.make_folders(folder)
+  for place, name in names {
+    file = "{sheet_file_stem(place, name)}.{format.name}"
+    io.save("{folder}/{file}", encode(sheet.sheet(name, seed), format))
+  }
+
+  io.save("{folder}/sea.{format.name}", encode(sea.tile(names, seed), format))
+  io.save("{folder}/queue.{format.name}", encode(scenes.queue(names, seed), format))
+}
+
+fn run(options: Options) {
+  (seed, out) = (options.seed, options.out?.path())
+  picture = match options.command {
+    :all(names) => {
+      save_all(out else panic("Options requires a folder"), names, seed, options.format)
+      return
+    }
+    :sheet(name) => sheet.sheet(name, seed)
+    :sea(names) => sea.tile(names, seed)
+    :queue(names) => scenes.queue(names, seed)
+    :play(name, play) => scenes.play(name, seed, play.act)
+  }
+
+  io.save_or_print(out, add => add(encode(picture, options.format)))
 }
 
 fn main() -> u8 {

@@ -14,7 +14,8 @@ test "a picture is printed as SVG, or saved in the format that's asked for" with
 
 test "a wrong command line exits with 2" with scenarios {
   with_tool(() => {
-    result = run_command(each("", "sea", "sea ' '", "sea Ama -f png", "sea Ama --seed x"))
+    result =
+      run_command(each("", "all Ama", "sea", "sea ' '", "sea Ama -f png", "sea Ama --seed x"))
     expect result.exit_code == 2 and result.stdout == ""
   })
 }
@@ -31,5 +32,19 @@ test "each command draws its own picture, from the seed that's given" with scena
     expect run_command("sheet Ama -s 4").stdout == svg.encode(sheet.sheet("Ama", 4))
     expect run_command("queue Ama -s 4").stdout == svg.encode(scenes.queue(["Ama"], 4))
     expect run_command("play Ama --act nod -s 4").stdout == svg.encode(scenes.play("Ama", 4, :nod))
+  })
+}
+
+expect sheet_file_stem(0, " Zoë O'Neil") == "1-zoë_o_neil"
+expect sheet_file_stem(9, "𠮷".repeat(999)).size == 203
+
+test "all saves every picture in its folder, whatever the names are" with scenarios {
+  with_tool(() => {
+    expect run_command("all sea ../sea -o family/tree -s 2") == CommandResult {}
+    expect read_file_bytes("family/tree/1-sea.svg") == encode(sheet.sheet("sea", 2), :svg)
+    expect read_file_bytes("family/tree/2-___sea.svg") == encode(sheet.sheet("../sea", 2), :svg)
+    expect read_file_bytes("family/tree/sea.svg") == encode(sea.tile(["sea", "../sea"], 2), :svg)
+    expect read_file_bytes("family/tree/queue.svg")
+      == encode(scenes.queue(["sea", "../sea"], 2), :svg)
   })
 }

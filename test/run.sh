@@ -13,3 +13,16 @@ expect_ppm() {
 expect_ppm sea.ppm 512 512
 "$PROGRAM" sea Esi Ama Kofi --format ppm --out again.ppm
 cmp sea.ppm again.ppm
+
+# A river's sheet is the same in another run, alone or with its family.
+"$PROGRAM" all Ama Kofi Esi --format ppm --out family
+expect_ppm family/2-kofi.ppm 3072 3168
+expect_ppm family/queue.ppm 1368 288
+cmp family/sea.ppm sea.ppm
+"$PROGRAM" sheet Kofi --format ppm | cmp - family/2-kofi.ppm
+
+# A crowd still fits in one tile, and in one queue.
+"$PROGRAM" sea $(seq 2000) --format ppm > crowd.ppm
+expect_ppm crowd.ppm 512 512
+"$PROGRAM" queue $(seq 40) --format ppm > crowd.ppm
+expect_ppm crowd.ppm 1752 2880
