@@ -60,3 +60,20 @@ expect River.named("Zoë", 0) == River.named(" ZOE\u{308} ", 0)
 expect River.named("Ama", 0) != River.named("Ama", 1)
 expect River.named("Ama", 0) != River.named("Kofi", 0)
 expect River.named("1 Ama", 2) != River.named("Ama", 21)
+
+test "a river that someone already has doesn't change" {
+  expect River.named("Ama", 0) == River {
+    palette: Palette {
+      ground: drawing.color(0xf26b1d),
+      bold: drawing.color(0x2569d8),
+      bright: drawing.color(0xfce138),
+    },
+    motif: :lozenge,
+    petals: 8,
+    trim: :beads,
+    crackle_seed: 11353059947379576112,
+    figure: Figure { girth: :stout, depth: :shallow, lean: :forward },
+    crown: :boat,
+    habit: :snoring,
+  }
+}

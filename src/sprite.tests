@@ -1,6 +1,7 @@
 import ./drawing { Mark, color }
 import ./every_figure { every_figure }
 import ./geometry { Point }
+import ./ppm
 
 fn river_with(figure: Figure) -> River { River { ..River.named("Ama", 0), figure } }
 
@@ -9,15 +10,32 @@ const marker = color(0x123456)
 // A place in the pattern, and which way is downstream there.
 data Arrow { at: Point, way: Point }
 
-// Draws the river with a short arrow for its emblem, and returns where those land on its body.
-fn arrows(river: River, beat: Beat) -> List<Arrow> {
+// A cloth with a short arrow for its emblem.
+fn arrow_cloth(river: River) -> Cloth {
   var emblem = Drawing {}
   emblem.line(polygon([(0.0, 0.0), (0.1, 0.0)]), marker, 0.1)
-  cloth = Cloth.new(river.palette, emblem, :drops, 0)
-  frame = draw(river, cloth, Beat { ..beat, pose: Pose { ..beat.pose, lake: none, passer: none } })
+  Cloth.new(river.palette, emblem, :drops, 0)
+}
+
+fn arrows_in(frame: Drawing) -> List<Arrow> {
   frame.marks.filter(mark => mark.color == marker).map(mark => {
     Arrow { at: mark.points[0], way: (mark.points[1] - mark.points[0]).normalize_or_zero() }
   })
+}
+
+fn body_arrows(river: River, beat: Beat) -> List<Arrow> {
+  arrows_in(draw(river, arrow_cloth(river), Beat {
+    ..beat,
+    pose: Pose { ..beat.pose, lake: none },
+  }))
+}
+
+// The lake is held where it parted, so that only its pattern moves.
+fn lake_arrows(river: River, beat: Beat) -> List<Arrow> {
+  var frame = Drawing {}
+  lake = Lake { placement: Placement { at: river.figure.lake_center() } }
+  add_lake(edit frame, river, arrow_cloth(river), beat, lake)
+  arrows_in(frame)
 }
 
 // The eye follows a motif to the nearest one in the next frame, so this also catches a pattern that
@@ -26,7 +44,7 @@ test "the pattern is seen to flow downstream, everywhere and in every frame" {
   (river, act) = (river_with(each(every_figure())), each(Act.all))
   period = river.figure.period()
   timeline = beats(river.figure, act)
-  seen = timeline.map(beat => arrows(river, beat))
+  seen = timeline.map(beat => body_arrows(river, beat))
   for frame in 0..act.frames {
     pose = timeline[frame].pose
     is_parting = timeline[frame + 1].pose.has_shed != pose.has_shed
@@ -49,6 +67,38 @@ test "the pattern is seen to flow downstream, everywhere and in every frame" {
   }
 }
 
+test "a lake's pattern flows downstream too" {
+  river = river_with(each(every_figure()))
+  center = river.figure.lake_center()
+  seen = beats(river.figure, each(Act.all)).map(beat => lake_arrows(river, beat))
+  for frame in 1..seen.size {
+    arrow = seen[frame - 1].max_by(arrow => arrow.at.y) else panic("the lake is bare")
+    next = seen[frame].min_by(next => (next.at - arrow.at).length()) else panic("the lake is bare")
+
+    // The water goes round it counterclockwise, as it did round the bend.
+    expect (arrow.at - center).cross(next.at - center) < 0.0
+  }
+}
+
+test "a lake parts with the pattern that its bend had" {
+  river = river_with(each(every_figure()))
+  parting = beats(river.figure, :wait)[20]
+  (in_bend, in_lake) = (body_arrows(river, parting), lake_arrows(river, parting))
+  expect in_lake.size >= 2
+  expect in_lake.all(arrow => in_bend.any(other => (other.at - arrow.at).length() < 0.1))
+}
+
+test "no ground shows through a painted river" {
+  (river, act) = (River.named("Kofi", 0), each(Act.all))
+  for index, frame in frames(river, act) {
+    canvas = ppm.paint(frame, cell, marker)
+    pose = act.pose(river.figure, index)
+    for section in river.figure.body(pose.course, pose.pinch, pose.flare).sections {
+      expect canvas.pixel(whole(section.center.x), whole(section.center.y)) != marker
+    }
+  }
+}
+
 fn is_near(a: Mark, b: Mark) -> Bool {
   a.color == b.color
     and a.points.size == b.points.size
@@ -66,24 +116,30 @@ test "the frame after a loop's last is its first, and every act starts from that
   }
 }
 
-test "a river and its luggage stay inside their cell" {
-  river = river_with(each(every_figure()))
-  for beat in beats(river.figure, each(Act.all)) {
-    frame = draw(river, river.cloth(), Beat {
-      ..beat,
-      pose: Pose { ..beat.pose, passer: none, tide: none },
-    })
-
-    for mark in frame.marks {
-      margin = match mark.style {
-        :fill => 0.0
-        :line(width) => width / 2.0
-      }
-
+// Only the sea and a passing river may cross the edge.
+fn stays_in_cell(river: River, act: Act) -> Bool {
+  beats(river.figure, act).all(beat => {
+    pose = Pose { ..beat.pose, passer: none, tide: none }
+    draw(river, river.cloth(), Beat { ..beat, pose }).marks.all(mark => {
+      margin = if mark.style is :line(width) { width / 2.0 } else { 0.0 }
       (right, bottom) = (F64(cell.width) - margin, F64(cell.height) - margin)
-      expect mark.points.all(at => margin < at.x < right and margin < at.y < bottom)
-    }
+      mark.points.all(at => margin < at.x < right and margin < at.y < bottom)
+    })
+  })
+}
+
+test "a river and its luggage stay inside their cell" {
+  expect stays_in_cell(river_with(each(every_figure())), each(Act.all))
+}
+
+test "so do its crown and its signs of patience" {
+  river = River {
+    ..River.named("Ama", 0),
+    crown: each(face.Crown.all),
+    habit: each(face.Habit.all),
   }
+
+  expect stays_in_cell(river, each(Act.all))
 }
 
 test "the river that's nodded ahead comes from behind, and leaves in front" {
