@@ -143,7 +143,7 @@ fn nodding(figure: Figure, time: F64) -> Pose {
 
 // The view follows the river, so the sea slides in and the luggage is left behind on the shore.
 fn entering(figure: Figure, time: F64) -> Pose {
-  arrived = ease(-1.0, 12.0, time) - ease(-1.0, 12.0, 0.0)
+  arrived = ease(0.0, 12.0, time)
   Pose {
     course: figure.resting().toward(figure.stretched(), ease(1.0, 13.0, time)),
     expression: Expression {
