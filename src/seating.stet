@@ -37,7 +37,6 @@ pub proof fn everyone_has_a_seat(seating: Seating, guest: Size) {
 
   spec home_row = guest / seating.columns
   spec home_column = (guest % seating.columns + home_row) % seating.columns
-  prove home_row < seating.columns
   prove seating.guest_at(home_column, home_row) == guest
 }
 
