@@ -21,6 +21,10 @@ expect_ppm family/queue.ppm 1368 288
 cmp family/sea.ppm sea.ppm
 "$PROGRAM" sheet Kofi --format ppm | cmp - family/2-kofi.ppm
 
+# The optimized program draws the river that src/known_rivers.tests records, and so does its PPM.
+test "$("$PROGRAM" sheet Ama | sha256sum | cut -c 1-16)" = da0e42681bb24c3d
+test "$(sha256sum < family/1-ama.ppm | cut -c 1-16)" = 7a3dbd19b0d4bb54
+
 # A crowd still fits in one tile, and in one queue.
 "$PROGRAM" sea $(seq 2000) --format ppm > crowd.ppm
 expect_ppm crowd.ppm 512 512
