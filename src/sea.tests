@@ -1,5 +1,5 @@
-import ./drawing { Color, Mark }
 import ./ppm
+import ./sea_search { is_near_color, missing_from }
 
 fn names_of(count: Size) -> List<Text> { List.filled_by(count, index => "guest {index}") }
 
@@ -16,31 +16,22 @@ test "tiles join without a seam" {
   canvas = ppm.paint(tile(names_of(count), count).panels[0].frames[0], extent, cream)
   for along in 0..tile_side {
     for past in 0..overlap {
-      expect canvas.pixel(tile_side + past, along).is_near(canvas.pixel(past, along))
-      expect canvas.pixel(along, tile_side + past).is_near(canvas.pixel(along, past))
+      expect is_near_color(canvas.pixel(tile_side + past, along), canvas.pixel(past, along))
+      expect is_near_color(canvas.pixel(along, tile_side + past), canvas.pixel(along, past))
     }
   }
 }
 
-// Rounding can move a channel by one level.
-fn Color.is_near(self, other: Color) -> Bool {
-  pairs = [(@red, other.red), (@green, other.green), (@blue, other.blue)]
-  pairs.all(((a, b)) => (Int(a) - Int(b)).abs() <= 1)
+fn missing_from_tile(guests: [Text], wanted: [Text], seed: Int) -> List<Text> {
+  panel = tile(guests, seed).panels[0]
+  missing_from(panel.frames[0], panel.extent, wanted, seed)
 }
 
-test "everyone's motif is drawn whole inside the tile" {
-  names = names_of(each(1, 5, 16, 17, 40))
-  side = F64(tile_side)
-  marks = tile(names, 0).panels[0].frames[0].marks
-  for name in names {
-    wave = guest_wave(River.named(name, 0)).marks
-    expect any start in 0..=marks.size - wave.size {
-      every at in 0..wave.size {
-        is_alike(marks[start + at], wave[at])
-          and marks[start + at].points.all(p => 0.0 < p.x < side and 0.0 < p.y < side)
-      }
-    }
-  }
+test "everyone's own motif is in plain view inside the tile" {
+  names = names_of(each(1, 2, 3, 4, 5, 6, 7, 16, 17, 25, 26, 40, 101))
+  expect missing_from_tile(names, names, each(0, -3)) == []
 }
 
-fn is_alike(a: Mark, b: Mark) -> Bool { a.color == b.color and a.points.size == b.points.size }
+test "someone who hasn't gone in isn't found in the tile" {
+  expect missing_from_tile(["Kofi", "Esi"], ["Ama", "Kofi", "Esi"], 0) == ["Ama"]
+}
