@@ -22,7 +22,8 @@
 - The sea tile doesn't depend on the order of the names, and a repeated name counts once. The tile's
   size is fixed, so its waves get smaller for a crowd.
 - In a queue, the first name is nearest the sea, and a lane holds up to four rivers. The sea there
-  already shows the cloth that they'll make.
+  already shows the cloth that they'll make, with everyone's motif whole. It's too narrow for the
+  tile's arrangement, so each of its rows takes everyone in turn.
 - A lake's pattern keeps flowing. The lake stays on the shore when its river goes into the sea.
 - `all` names a sheet by its place and its name's first 50 characters, as in `1-ama.svg`, with `_`
   for anything but a letter or a digit. It replaces files that have the same names.

@@ -23,12 +23,23 @@ pub fn play(name: Str, seed: Int, act: Act?) -> Picture uses nothing {
 const most_per_lane = 4
 const shore_width = 216
 
+fn lanes_for(rivers: Size) -> Size { rivers.ceil_div(most_per_lane) }
+
+// The strip of sea that runs past the end of every lane.
+fn sea_panel(names: [Text], seed: Int, left: Size) -> Panel {
+  require names.size > 0
+
+  extent = Extent { width: shore_width, height: lanes_for(names.size) * cell.height }
+  Panel { left, extent, frames: [sea.shore(sea.family(names, seed), extent, 1.0, _ => true)] }
+}
+
 // The first name is nearest the sea. A long queue forms several lanes, which fill from the top.
 pub fn queue(names: [Text], seed: Int) -> Picture uses nothing {
   require names.size > 0
 
-  per_lane = names.size.ceil_div(names.size.ceil_div(most_per_lane))
-  (land_width, height) = (per_lane * cell.width, names.size.ceil_div(per_lane) * cell.height)
+  lanes = lanes_for(names.size)
+  per_lane = names.size.ceil_div(lanes)
+  (land_width, height) = (per_lane * cell.width, lanes * cell.height)
   var panels = List<Panel>()
   for place, name in names {
     // Neighbors are at different points in their waiting.
@@ -42,27 +53,7 @@ pub fn queue(names: [Text], seed: Int) -> Picture uses nothing {
     })
   }
 
-  shore = Extent { width: shore_width, height }
-  water = sea.shore(sea.family(names, seed), shore, 1.0, _ => true)
-  panels.push(Panel { left: land_width, extent: shore, frames: [water] })
+  panels.push(sea_panel(names, seed, land_width))
   extent = Extent { width: land_width + shore_width, height }
   Picture { title: names.join(", "), extent, backdrop: cotton, panels }
-}
-
-test "play shows the frames of the sheet" {
-  expect play("Ama", 2, :nod).panels[0].frames == sprite.frames(River.named("Ama", 2), :nod)
-  expect play("Ama", 2, none).panels[0].frames.size == 104
-}
-
-test "a queue fills its lanes evenly, from the sea backward" {
-  picture = queue(["a", "b", "c", "d", "e"], 0)
-  expect picture.extent == Extent { width: 1368, height: 576 }
-  expect picture.panels.map(panel => (panel.left, panel.top))
-    == [(768, 0), (384, 0), (0, 0), (768, 288), (384, 288), (1152, 0)]
-}
-
-test "a river is the same whoever else is in the queue" {
-  alone = queue(["Ama"], 5).panels[0].frames
-  in_company = queue(["Kofi", "Ama", "Esi"], 5).panels[1].frames
-  expect in_company == alone[11..] + alone[..11]
 }

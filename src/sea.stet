@@ -7,7 +7,7 @@ import ./dyes { cream, deep_blue, indigo, mid_blue, pale_blue }
 import ./geometry { Placement, Point, arc, circle, heading, point, whole }
 import ./motifs { dot }
 import ./river { River }
-import ./seating { Seating }
+import ./seating { Seating, guest_on_shore }
 
 const tile_side = 512
 const tile_extent = Extent { width: tile_side, height: tile_side }
@@ -53,6 +53,8 @@ fn guest_wave(guest: River, angle: F64 = 0.0) -> Drawing {
 
 // Returns one river for each different name, in an order that doesn't depend on who came first.
 pub fn family(names: [Text], seed: Int) -> List<River> {
+  claim result.size <= names.size and result.is_empty() == names.is_empty()
+
   var sorted = names.sorted_by(name => river.key(name))
   sorted.dedup_by(name => river.key(name))
   sorted.map(name => River.named(name, seed))
@@ -95,21 +97,24 @@ fn tile_drawing(guests: [River], seed: Int) -> Drawing {
   sea
 }
 
-const shore_wave_radius = 36.0
+const shore_wave_width = 72
 
-// Draws the same cloth as a sea that fills `extent` to the right of `edge`, with its waves rolling
+// Draws the same waves as a sea that fills `extent` to the right of `edge`, with its waves rolling
 // toward the rivers. A wave only carries a motif if `is_dyed` says so of its center.
 pub fn shore(guests: [River], extent: Extent, edge: F64, is_dyed: fn(Point) -> Bool) -> Drawing {
-  seating = Seating.new(guests.size)
-  (radius, angle) = (shore_wave_radius, -pi / 2.0)
+  // One row has a whole wave for each guest, so nobody's seat is cut off.
+  proved require 0 < guests.size <= extent.height / shore_wave_width
+
+  (radius, angle) = (F64(shore_wave_width) / 2.0, -pi / 2.0)
   plain = plain_wave()
   var sea = Drawing {}
   for rank in 0..=whole((F64(extent.width) - edge) / radius) {
-    for place in 0..=whole(F64(extent.height) / (2.0 * radius)) {
+    for place in 0..=extent.height / shore_wave_width {
       at = point(edge + F64(rank + 1) * radius, F64(2 * place + rank % 2) * radius)
       placement = Placement { at, scale: radius, angle }
       if rank % 2 == 1 and is_dyed(at) {
-        sea.place(guest_wave(guests[seating.guest_at(place, rank / 2)], angle), placement)
+        guest = guests[guest_on_shore(guests.size, place, rank / 2)]
+        sea.place(guest_wave(guest, angle), placement)
       } else {
         sea.place(plain, placement)
       }

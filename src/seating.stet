@@ -46,5 +46,23 @@ pub proof fn tiles_agree(seating: Seating, column: i32, row: i32) {
   claim seating.guest_at(column, row + seating.columns) == seating.guest_at(column, row)
 }
 
+// A shore shows too few rows for a tile's plan, so there every row seats everyone in turn. As in a
+// tile, each row starts one seat further on.
+pub fn guest_on_shore(guests: Size, column: Size, row: Size) -> Size {
+  require guests > 0
+  claim result < guests
+
+  (column - row).floor_mod(guests)
+}
+
+// Nobody is missing from any row of a shore that has a column for each guest.
+pub proof fn everyone_is_on_the_shore(guests: Size, row: Size, guest: Size) {
+  require guest < guests
+  claim any column in 0..guests { guest_on_shore(guests, column, row) == guest }
+
+  prove guest_on_shore(guests, (guest + row) % guests, row) == guest
+}
+
 expect [1, 3, 16, 17, 25, 26].map(guests => Seating.new(guests).columns) == [4, 3, 4, 5, 5, 6]
 expect List.filled_by(4, column => Seating.new(2).guest_at(column, 1)) == [1, 0, 1, 0]
+expect List.filled_by(4, column => guest_on_shore(3, column, 1)) == [2, 0, 1, 2]
