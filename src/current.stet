@@ -21,6 +21,13 @@ pub fn flow(growths: Growths, drift: Drift) -> List<Int> {
     result[frame + 1] - result[frame] + growths[frame] >= drift
   }
 
+  // It goes no faster than it has to, beyond each frame's share of one repeat. A pattern that raced
+  // would seem to run backward.
+  claim every frame in 0..growths.size {
+    result[frame + 1] - result[frame]
+      <= drift + max(-Int(growths[frame]), 0) + threads_per_repeat.ceil_div(growths.size)
+  }
+
   // A loop ends with the pattern where it began.
   claim result[0] == 0 and result[growths.size] % threads_per_repeat == 0
 
@@ -36,7 +43,19 @@ pub fn flow(growths: Growths, drift: Drift) -> List<Int> {
 
   // What's missing from the last repeat is spread evenly over the frames.
   spare = (-needed[growths.size]).floor_mod(threads_per_repeat)
+  prove every frame in 0..growths.size {
+    spare * (frame + 1) / growths.size - spare * frame / growths.size
+      <= threads_per_repeat.ceil_div(growths.size)
+  } by {
+    share_is_even(spare, frame, growths.size)
+  }
+
   List.filled_by(needed.size, frame => needed[frame] + spare * frame / growths.size)
+}
+
+proof fn share_is_even(spare: Int, frame: Int, frames: Int) {
+  require 0 <= spare < threads_per_repeat and 0 <= frame < frames
+  claim spare * (frame + 1) / frames - spare * frame / frames <= threads_per_repeat.ceil_div(frames)
 }
 
 expect flow([0, 0, 0, 0], 50) == [0, 250, 500, 750, 1000]

@@ -45,6 +45,12 @@ pub fn River.named(name: Str, seed: Int) -> River uses nothing {
   }
 }
 
+// How a name was typed makes no difference to its river.
+pub proof fn one_name_has_one_river(name: Str, retyped: Str, seed: Int) {
+  require key(name) == key(retyped)
+  claim identical(River.named(name, seed), River.named(retyped, seed))
+}
+
 // The river that this one nods ahead. It has the same dyes in other places, so it never looks the
 // same.
 pub fn River.stranger(self) -> River {

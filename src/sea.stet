@@ -55,6 +55,15 @@ fn guest_wave(guest: River, angle: F64 = 0.0) -> Drawing {
 pub fn family(names: [Text], seed: Int) -> List<River> {
   claim result.size <= names.size and result.is_empty() == names.is_empty()
 
+  // Nobody is dropped along with the repeats, and nobody else gets in.
+  claim every name in names {
+    any guest in result { identical(guest, River.named(name, seed)) }
+  }
+
+  claim every guest in result {
+    any name in names { identical(guest, River.named(name, seed)) }
+  }
+
   var sorted = names.sorted_by(name => river.key(name))
   sorted.dedup_by(name => river.key(name))
   sorted.map(name => River.named(name, seed))
