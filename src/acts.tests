@@ -1,4 +1,5 @@
 import ./every_figure { every_figure }
+import ./geometry { Point }
 import ./ribbon { Section }
 
 fn poses(figure: Figure, act: Act) -> List<Pose> {
@@ -72,8 +73,97 @@ test "no bend jumps from one frame to the next, apart from the one that's cut of
     for index, from in before.course.bends {
       if index == 4 and after.has_shed != before.has_shed { continue }
       expect (after.course.bends[index].apex - from.apex).length() < 10.0
+      expect (after.course.bends[index].radius - from.radius).abs() < 3.0
     }
   }
+}
+
+// The poses in the order that they're seen, going on into a loop's second time round.
+fn as_played(figure: Figure, act: Act) -> List<Pose> {
+  once = poses(figure, act)
+  if act.loops { once + once[..2] } else { once }
+}
+
+// The lake's two horns and its bottom, which move if it's carried, turned or shrunk.
+fn landmarks(figure: Figure, lake: Lake) -> List<Point> {
+  oxbow = figure.oxbow().ribbon
+  [0.0, 0.5, 1.0].map(share => {
+    lake.placement.apply(oxbow.at(share * oxbow.length, 0.0) - figure.lake_center())
+  })
+}
+
+test "a lake gathers speed and slows down, and never leaps" {
+  figure = each(every_figure())
+  lakes = as_played(figure, each(Act.all)).map(pose => pose.lake)
+  for frame in 1..lakes.size {
+    (some(before), some(now)) = (lakes[frame - 1], lakes[frame]) else continue
+    expect (now.packed - before.packed).abs() < 0.4
+    (from, at) = (landmarks(figure, before), landmarks(figure, now))
+    expect every mark in 0..3 { (at[mark] - from[mark]).length() < 30.0 }
+
+    some(some(after)) = lakes.get(frame + 1) else continue
+    to = landmarks(figure, after)
+    expect every mark in 0..3 {
+      ((to[mark] - at[mark]) - (at[mark] - from[mark])).length() < 15.0
+    }
+  }
+}
+
+test "a lake only comes from its bend, and only goes once it has soaked away" {
+  figure = each(every_figure())
+  in_bend = landmarks(figure, Lake { placement: Placement { at: figure.lake_center() } })
+  played = as_played(figure, each(Act.all))
+  for frame in 1..played.size {
+    match (played[frame - 1].lake, played[frame].lake) {
+      (some(going), none) => expect going.placement.scale < 0.1
+      (none, some(coming)) => {
+        expect played[frame].has_shed and not played[frame - 1].has_shed and coming.packed == 0.0
+        at = landmarks(figure, coming)
+        expect every mark in 0..3 { (at[mark] - in_bend[mark]).length() < 15.0 }
+      }
+      else => {}
+    }
+  }
+}
+
+// Nothing shows at either end of a doze or a stride, so there it may start again.
+fn goes_on_gently(before: F64, after: F64) -> Bool {
+  0.0 <= after - before < 0.1 or (before > 0.9 and after == 0.0)
+}
+
+test "nor do the head, the signs of patience, the grass or a passing river jump" {
+  played = as_played(each(every_figure()), each(Act.all))
+  for frame in 1..played.size {
+    (before, after) = (played[frame - 1], played[frame])
+    expect (after.expression.tilt - before.expression.tilt).abs() < 0.35
+    expect goes_on_gently(before.doze, after.doze) and goes_on_gently(before.stride, after.stride)
+    if (before.passer, after.passer) is (some(from), some(to)) { expect 0.0 <= to - from < 60.0 }
+  }
+}
+
+test "a loop has all but come to rest by its last frame" {
+  (figure, act) = (each(every_figure()), each(Act.all.filter(act => act.loops)))
+  (last, first) = (act.pose(figure, act.frames - 1), act.pose(figure, 0))
+  for index, bend in last.course.bends {
+    expect (first.course.bends[index].apex - bend.apex).length() < 6.0
+  }
+
+  (some(from), some(to)) = (last.lake, first.lake) else panic("a river starts with its luggage")
+  (before, after) = (landmarks(figure, from), landmarks(figure, to))
+  expect every mark in 0..3 { (after[mark] - before[mark]).length() < 6.0 }
+  expect last.pinch == first.pinch and last.flare == first.flare and from.packed == to.packed
+
+  (was, now) = (last.expression, first.expression)
+  for change in [
+    now.lids - was.lids,
+    now.gaze - was.gaze,
+    now.yawn - was.yawn,
+    now.smile - was.smile,
+  ] {
+    expect change.abs() < 0.2
+  }
+
+  expect (now.tilt - was.tilt).abs() < 0.05
 }
 
 test "a river ends stretched out in the sea with its eyes closed, and its lake on the shore" {
