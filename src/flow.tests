@@ -2,26 +2,38 @@
 // and beats, so they can't see a slip in how a frame, a queue or a story is put together.
 import ./acts { Act }
 import ./drawing { Color, Drawing, Mark }
+import ./dyes { cream }
 import ./every_figure { every_figure }
 import ./figure { Figure }
 import ./geometry { Point }
+import ./ribbon { Section }
 import ./river { River }
 import ./scenes
 import ./sheet
 import ./sprite
 
-// A ribbon as it's drawn. `middle` runs from its tail to its head, in steps of the same length.
-data Strip { ground: Color, middle: List<Point>, print: List<Mark> }
+// A ribbon as it's drawn. Its sections run from its tail to its head, evenly spaced.
+data Strip { ground: Color, sections: List<Section>, print: List<Mark>, foam: List<Mark> }
 
 // Nothing but a ribbon's banks has this many points.
 const fewest_bank_points = 150
 
 fn strip_at(marks: [Mark], start: Size) -> Strip {
   banks = marks[start].points
-  middle = List.filled_by(banks.size / 2, at => banks[at].mix(banks[banks.size - 1 - at], 0.5))
+  sections = List.filled_by(banks.size / 2, at => {
+    center = banks[at].mix(banks[banks.size - 1 - at], 0.5)
+    Section { center, to_bank: center - banks[at] }
+  })
+
   after = marks[start + 1..]
   end = after.find_where(mark => mark.points.size > banks.size) else panic("it has no outline")
-  Strip { ground: marks[start].color, middle, print: after[..end] }
+
+  // The shallows are drawn round the same banks, and then the streaks of foam in them.
+  shallows = marks[..start].find_last_where(mark => mark.points.size > banks.size)
+    else panic("it has no shallows")
+  streaks = marks[shallows + 1..start]
+  foam = streaks[..streaks.find_where(mark => mark.color != cream) else streaks.size]
+  Strip { ground: marks[start].color, sections, print: after[..end], foam }
 }
 
 fn strips_in(frame: Drawing) -> List<Strip> {
@@ -35,46 +47,64 @@ fn strips_in(frame: Drawing) -> List<Strip> {
   strips
 }
 
-fn Strip.step(self) -> F64 { (@middle[1] - @middle[0]).length() }
-fn Strip.length(self) -> F64 { @step() * F64(@middle.size - 1) }
+fn Strip.step(self) -> F64 { (@sections[1].center - @sections[0].center).length() }
+fn Strip.length(self) -> F64 { @step() * F64(@sections.size - 1) }
 
-// Returns how far downstream of the tail a point is.
-fn Strip.distance_to(self, at: Point) -> F64 {
-  index = @middle[..@middle.size - 1].find_min_by(center => (center - at).length_squared())
-    else panic("it has no middle")
-  way = (@middle[index + 1] - @middle[index]).normalize_or_zero()
-  F64(index) * @step() + (at - @middle[index]).dot(way)
+// Returns how far downstream of the tail a point is. `fits` is given how far it lies outside the
+// bank. There's no telling at the two tips, where things are cut short, at a neck, where two parts
+// of the river could claim the point, or at the pivot of a tight bend, where the sections all meet.
+fn Strip.distance_to(self, at: Point, fits: fn(F64) -> Bool) -> F64? {
+  behind = @sections.map(section => section.to_bank.normalize_or_zero().cross(at - section.center))
+  var found = List<F64>()
+  for index in 3..@sections.size - 4 {
+    if (behind[index] <= 0.0) == (behind[index + 1] <= 0.0) { continue }
+    section = @sections[index]
+    if not fits((at - section.center).length() - section.to_bank.length()) { continue }
+    apart = behind[index] - behind[index + 1]
+    if apart.abs() < 0.1 * @step() { return none }
+    found.push((F64(index) + behind[index] / apart) * @step())
+  }
+
+  if found.size == 1 { found[0] } else { none }
 }
 
 // Returns how far downstream each whole emblem is, by a point near the middle of the ribbon.
 fn Strip.emblems(self, emblem: Drawing) -> List<F64> {
   marks = emblem.marks
   anchor = marks.find_min_by(mark => mark.points[0].y.abs()) else panic("the emblem is empty")
-  var found = List<F64>()
+  var anchors = List<Point>()
   for start in 0..=@print.size - marks.size {
     if every at in 0..marks.size { @print[start + at].color == marks[at].color } {
-      found.push(@distance_to(@print[start + anchor].points[0]))
+      anchors.push(@print[start + anchor].points[0])
     }
   }
 
-  // Cloth that hangs over an end is tucked in there.
-  found.filter(distance => @step() < distance < @length() - @step())
+  anchors.filter_map(at => @distance_to(at, outside => outside < 0.0))
+}
+
+// Returns how far downstream each streak of foam starts. The shallows are about three steps wide.
+fn Strip.streaks(self) -> List<F64> {
+  @foam.filter_map(streak => {
+    @distance_to(streak.points[0], outside => 0.0 < outside < 3.0 * @step())
+  })
 }
 
 // Returns the shortest way from one place in the pattern to another, in repeats.
 fn shift(from: F64, to: F64) -> F64 { (to - from + 0.5).floor_mod(1.0) - 0.5 }
 
-// Where an emblem is, in repeats downstream of each end.
-data Reading { from_tail: F64, from_head: F64 }
+// Where an emblem is, in repeats downstream of each end, and how far each streak of foam is
+// from it.
+data Reading { from_tail: F64, from_head: F64, foam: List<F64> }
 
 fn Strip.read(self, river: River, scale: F64) -> Reading {
   period = river.figure.period() * scale
   emblems = @emblems(river.emblem()).map(distance => distance / period)
 
   // The head is on the right, and the repeats keep their spacing round every bend.
-  expect @middle[0].x < @middle[@middle.size - 1].x
+  expect @sections[0].center.x < @sections[@sections.size - 1].center.x
   expect emblems.size > 0 and emblems.all(other => shift(emblems[0], other).abs() < 0.01)
-  Reading { from_tail: emblems[0], from_head: emblems[0] - @length() / period }
+  foam = @streaks().map(distance => distance / period - emblems[0])
+  Reading { from_tail: emblems[0], from_head: emblems[0] - @length() / period, foam }
 }
 
 data Sighting { body: Reading, lake: Reading?, passer: Reading? }
@@ -130,17 +160,34 @@ test "the pattern runs downstream on the river, on its lake and on the river tha
   }
 }
 
-test "it runs downstream all through a story, from one act into the next" {
+// The cloth runs downstream, so foam that keeps its place beside the cloth does too.
+fn expect_foam_keeps_pace(readings: [Reading]) {
+  places = readings.first()?.foam else return
+  for reading in readings {
+    expect reading.foam.size > 0
+    expect reading.foam.all(streak => places.any(place => shift(place, streak).abs() < 0.01))
+  }
+}
+
+test "the foam in the shallows keeps pace with the cloth" {
+  river = river_with(each(every_figure()))
+  seen = sprite.frames(river, each(Act.all)).map(frame => sight(frame, river))
+  expect_foam_keeps_pace(seen.map(sighting => sighting.body))
+  expect_foam_keeps_pace(seen.filter_map(sighting => sighting.lake))
+  expect_foam_keeps_pace(seen.filter_map(sighting => sighting.passer))
+}
+
+test "the pattern runs downstream all through a story, from one act into the next" {
   name = each("Kofi", "Yaw")
   _ = expect_flow(scenes.play(name, 1, none).panels[0].frames, River.named(name, 1), false)
 }
 
-test "it runs downstream through a sheet, in reading order" {
+test "the pattern runs downstream through a sheet, in reading order" {
   frames = sheet.sheet("Esi", 1).panels.map(panel => panel.frames[0])
   _ = expect_flow(frames, River.named("Esi", 1), false)
 }
 
-test "it runs downstream for everyone in a queue, wherever their loop starts" {
+test "the pattern runs downstream for everyone in a queue, wherever their loop starts" {
   names: List<Text> = ["Ama", "Kofi", "Esi", "Yaw", "Abena"]
   picture = scenes.queue(names, 1)
   for place, name in names {
