@@ -160,6 +160,32 @@ test "the pattern runs downstream on the river, on its lake and on the river tha
   }
 }
 
+fn Strip.runs_between(self, from: Point, to: Point) -> Bool {
+  (first, last) = (@sections[0].center, @sections[@sections.size - 1].center)
+  (first - from).length() < 1e-6 and (last - to).length() < 1e-6
+}
+
+// The tests in acts.tests judge poses, so this carries them over to what's drawn.
+test "a frame draws its pose's whole ribbon, and its lake where the pose has it" {
+  (river, act) = (river_with(each(every_figure())), each(Act.all))
+  oxbow = river.figure.oxbow().ribbon
+  horns = [0.0, oxbow.length].map(end => oxbow.at(end, 0.0) - river.figure.lake_center())
+  for index, frame in sprite.frames(river, act) {
+    (pose, strips) = (act.pose(river.figure, index), strips_in(frame))
+    drawn = strips[strips.size - 1].sections
+    posed = river.figure.body(pose.course, pose.pinch, pose.flare).sections
+    expect drawn.size == posed.size
+    for at, section in posed {
+      expect (drawn[at].center - section.center).length() < 1e-6
+      expect (drawn[at].to_bank - section.to_bank).length() < 1e-6
+    }
+
+    some(lake) = pose.lake else continue
+    (from, to) = (lake.placement.apply(horns[0]), lake.placement.apply(horns[1]))
+    expect strips[strips.size - 2].runs_between(from, to)
+  }
+}
+
 // The cloth runs downstream, so foam that keeps its place beside the cloth does too.
 fn expect_foam_keeps_pace(readings: [Reading]) {
   places = readings.first()?.foam else return

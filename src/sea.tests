@@ -10,14 +10,17 @@ test "a family's cloth doesn't depend on order, repeats or capitals" {
 
 // What a tile would have shown past its right and bottom edges has to be what the next tile shows.
 test "tiles join without a seam" {
-  count = each(1, 3, 17)
-  overlap = 8
-  extent = Extent { width: tile_side + overlap, height: tile_side + overlap }
-  canvas = ppm.paint(tile(names_of(count), count).panels[0].frames[0], extent, cream)
-  for along in 0..tile_side {
+  count = each(1, 2, 3, 5, 6, 7, 17, 26, 101)
+  picture = tile(names_of(count), count)
+  (panel, side, overlap) = (picture.panels[0], picture.extent.width, 8)
+  expect picture.extent == Extent { width: side, height: side } and panel.extent == picture.extent
+
+  extent = Extent { width: side + overlap, height: side + overlap }
+  canvas = ppm.paint(panel.frames[0], extent, cream)
+  for along in 0..side {
     for past in 0..overlap {
-      expect is_near_color(canvas.pixel(tile_side + past, along), canvas.pixel(past, along))
-      expect is_near_color(canvas.pixel(along, tile_side + past), canvas.pixel(along, past))
+      expect is_near_color(canvas.pixel(side + past, along), canvas.pixel(past, along))
+      expect is_near_color(canvas.pixel(along, side + past), canvas.pixel(along, past))
     }
   }
 }

@@ -29,6 +29,21 @@ test "frames take turns, and the first one shows in a viewer that doesn't animat
   expect text.contains("'none'><animate attributeName='display' values='none;inline' dur='0.2s'")
 }
 
+// In any other order, the pattern would run backward or jump.
+test "each frame shows in its own turn" {
+  frames = List.filled_by(3, index => {
+    var frame = Drawing {}
+    frame.fill(polygon([(F64(index), 0.0)]), color(0x000000))
+    frame
+  })
+
+  text = encode(picture_of("A", frames))
+  for (turns, x) in [("inline;none;none", 0), ("none;inline;none", 10), ("none;none;inline", 20)] {
+    timing = "values='{turns}' dur='0.3s' repeatCount='indefinite'/>"
+    expect text.contains("{timing}<path fill='#000000' d='m{x} 0'/></g>")
+  }
+}
+
 test "a title can't break the file" {
   expect encode(picture_of("<a> & \u{1}", [Drawing {}])).lines()[1]
     == "<title>&lt;a&gt; &amp; \u{fffd}</title>"
