@@ -203,6 +203,27 @@ test "the foam in the shallows keeps pace with the cloth" {
   expect_foam_keeps_pace(seen.filter_map(sighting => sighting.passer))
 }
 
+// Returns how far out the inner of the two rings round the spring is, in spaces between rings.
+fn ripple_in(frame: Drawing) -> F64 {
+  strips = strips_in(frame)
+  spring = strips[strips.size - 1].sections[0].center
+  radii = frame.marks.filter_map(mark => {
+    radius = (mark.points[0] - spring).length()
+    is_ring =
+      mark.points.size > 8 and mark.points.all(at => (at - spring).length().is_near(radius, 1e-6))
+    if mark.color == cream and is_ring { radius } else { none }
+  })
+
+  [inner, outer] = radii.sorted() else panic("the spring doesn't have two rings")
+  inner / (outer - inner)
+}
+
+test "ripples spread out from the spring, and never drain into it" {
+  river = river_with(each(every_figure()))
+  ripples = sprite.frames(river, each(Act.all)).map(frame => ripple_in(frame))
+  for frame in 1..ripples.size { expect shift(ripples[frame - 1], ripples[frame]) > 0.02 }
+}
+
 test "the pattern runs downstream all through a story, from one act into the next" {
   name = each("Kofi", "Yaw")
   _ = expect_flow(scenes.play(name, 1, none).panels[0].frames, River.named(name, 1), false)
