@@ -15,6 +15,7 @@
 
 ## Other rules
 - Names that differ only in case, in spaces at their ends or in how an accent was typed are one name.
+  Turkish İ and ı are the exception, so IŞIK and Işık are two.
   A blank name is refused. The seed is 0 unless another is given.
 - Two names can happen to get the same motif or the same dyes, since a river never depends on its
   company. For that reason too, the river that's nodded ahead is a stranger, and its sheet's sea
@@ -24,6 +25,7 @@
 - In a queue, the first name is nearest the sea, and a lane holds up to four rivers. The sea there
   already shows the cloth that they'll make, with everyone's motif whole. It's too narrow for the
   tile's arrangement, so each of its rows takes everyone in turn.
+- The foam in the shallows keeps pace with the pattern, and the spring's ripples spread outward.
 - A lake's pattern keeps flowing. The lake stays on the shore when its river goes into the sea.
 - `all` names a sheet by its place and its name's first 50 characters, as in `1-ama.svg`, with `_`
   for anything but a letter or a digit. It replaces files that have the same names.

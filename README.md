@@ -34,20 +34,42 @@ A sheet is about 4 MB as SVG. A queue takes about 1.5 MB of file and 7 MB of mem
 
 ## What's proved, and what's tested
 
-Proved:
+The proofs cover the plans, which are in whole numbers. The shapes and the drawing are in floating
+point, and are only tested.
+
+Proved, for every call that returns:
+- A name gives one river for a seed, however it was typed. Which spellings count as one name is left
+  to the Unicode library, and is only tested.
 - The schedule for the current moves the cloth downstream at both the head and the tail in every
   frame, however the river's length changes, and adds up to a whole number of repeats in each loop.
-  Measuring the river and drawing the cloth by that schedule are only tested.
-- The sea's seating plan gives every guest a seat, however many there are, and repeats exactly from
-  one tile to the next. Drawing the waves from that plan is only tested.
+  It adds no more than a frame's share of one repeat to do that. Measuring the river and drawing the
+  cloth by that schedule are only tested.
+- The family that a sea is drawn from holds the river of every name that was given, and no other.
+- A tile's seating plan gives every guest a seat, however many there are, and repeats exactly from
+  one tile to the next.
+- Each row of a shore's seating plan seats every guest, and every shore that's drawn is long enough
+  for that many waves. Drawing the waves from either plan, so that they show, is only tested.
 - Every act fills whole rows of the sheet.
 
-The compiler checks that drawing uses no clock, file or outside source of chance.
+The compiler checks that drawing uses no clock, file or outside source of chance. Indexes, sums and
+shapes that aren't finite are checked at run time, and a bad one stops the program.
 
 Tested, in every frame of all 18 body shapes that a name can give:
-- The drawn pattern moves downstream, and never so far in a frame that it seems to go backward.
+- The drawn pattern moves downstream, and never so far in a frame that it seems to go backward: on
+  the river, on its lake and on the river that it nods ahead. The foam keeps pace with it, and the
+  spring's ripples spread outward.
 - The river is one ribbon that never folds or crosses itself, and its lake lies clear of it.
-- The frame after a loop's last is its first, and no bend jumps except the one that's cut off.
+- The frame after a loop's last is its first, and the loop has all but come to rest by then. No bend
+  jumps except the one that's cut off. Nor does the lake, which only comes from that bend and only
+  goes once it has soaked away.
 
-Tested on examples: the same name and seed give the same bytes, the print stays between the banks,
-sea tiles match at their edges pixel by pixel, and everyone's motif is whole inside the tile.
+Tested on examples:
+- Rivers that people have don't change. src/known_rivers.tests records the choices for 3,000 names,
+  eleven whole sheets and every motif.
+- The print stays between the banks. Sheets, stories, queues and SVG keep the frames in order.
+- Sea tiles match at their edges pixel by pixel, for up to 101 names.
+- Everyone's own motif is whole, upright and uncovered in the tile and in a queue's sea, for up to
+  about 100 names, and in the sea that a river has just entered. In a tile for thousands, each still
+  has a seat, but the motifs are too small to make out.
+
+Pixels are checked as the PPM painter paints them. No test opens an SVG in a browser.
