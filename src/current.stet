@@ -46,16 +46,9 @@ pub fn flow(growths: Growths, drift: Drift) -> List<Int> {
   prove every frame in 0..growths.size {
     spare * (frame + 1) / growths.size - spare * frame / growths.size
       <= threads_per_repeat.ceil_div(growths.size)
-  } by {
-    share_is_even(spare, frame, growths.size)
   }
 
   List.filled_by(needed.size, frame => needed[frame] + spare * frame / growths.size)
-}
-
-proof fn share_is_even(spare: Int, frame: Int, frames: Int) {
-  require 0 <= spare < threads_per_repeat and 0 <= frame < frames
-  claim spare * (frame + 1) / frames - spare * frame / frames <= threads_per_repeat.ceil_div(frames)
 }
 
 expect flow([0, 0, 0, 0], 50) == [0, 250, 500, 750, 1000]
