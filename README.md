@@ -42,8 +42,8 @@ Proved, for every call that returns:
   to the Unicode library, and is only tested.
 - The schedule for the current moves the cloth downstream at both the head and the tail in every
   frame, however the river's length changes, and adds up to a whole number of repeats in each loop.
-  It adds no more than a frame's share of one repeat to do that. Measuring the river and drawing the
-  cloth by that schedule are only tested.
+  Closing the loop hurries no frame by more than its share of one repeat. Measuring the river and
+  drawing the cloth by that schedule are only tested.
 - The family that a sea is drawn from holds the river of every name that was given, and no other.
 - A tile's seating plan gives every guest a seat, however many there are, and repeats exactly from
   one tile to the next.
