@@ -20,6 +20,13 @@ test "a wrong command line exits with 2" with scenarios {
   })
 }
 
+test "a name of nothing but spaces is refused, whatever kind they are" with scenarios {
+  with_tool(() => {
+    expect run_command("sea Ama '{each("", "\t", "\u{a0}", "\u{3000} ")}'")
+      == CommandResult { exit_code: 2, stderr: "rivers: NAMES: can't be blank (see --help)\n" }
+  })
+}
+
 test "a picture that can't be saved exits with 1" with scenarios {
   with_tool(() => {
     expect run_command("sea Ama -o no/sea.svg")
