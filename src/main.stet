@@ -61,6 +61,11 @@ fn sheet_file_stem(place: Size, name: Str) -> Text {
 }
 
 fn save_all(folder: Path, names: Names, seed: Int, format: Format) {
+  // It only succeeds once it has saved a sheet for each name, the sea and the queue.
+  claim if succeeds {
+    io.save.calls.size == names.size + 2 and not io.save failed _
+  }
+
   io.make_folders(folder)
   for place, name in names {
     file = "{sheet_file_stem(place, name)}.{format.name}"

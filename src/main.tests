@@ -1,5 +1,5 @@
 // These tests run the real main on a simulated machine.
-import server/scenarios { CommandResult, read_file_bytes, run_command }
+import server/scenarios { CommandResult, read_file_bytes, run_command, write_file }
 
 fn with_tool(scene: fn()) { scenarios.run(main, autostart: false, scene) }
 
@@ -53,5 +53,14 @@ test "all saves every picture in its folder, whatever the names are" with scenar
     expect read_file_bytes("family/tree/sea.svg") == encode(sea.tile(["sea", "../sea"], 2), :svg)
     expect read_file_bytes("family/tree/queue.svg")
       == encode(scenes.queue(["sea", "../sea"], 2), :svg)
+  })
+}
+
+test "all exits with 1 if any one of its pictures can't be saved" with scenarios {
+  with_tool(() => {
+    blocked = "family/{each("1-ama", "sea", "queue")}.svg"
+    write_file("{blocked}/keep", "")
+    expect run_command("all Ama -o family")
+      == CommandResult { exit_code: 1, stderr: "rivers: \"{blocked}\": it's a folder\n" }
   })
 }

@@ -30,3 +30,9 @@ test "$(sha256sum < family/1-ama.ppm | cut -c 1-16)" = 7a3dbd19b0d4bb54
 expect_ppm crowd.ppm 512 512
 "$PROGRAM" queue $(seq 40) --format ppm > crowd.ppm
 expect_ppm crowd.ppm 1752 2880
+
+# A picture that's lost to a full disk is a failure.
+status=0
+"$PROGRAM" sea Ama > /dev/full 2> error || status=$?
+test $status -eq 1
+grep -q 'the disk is full' error
