@@ -5,11 +5,35 @@ test "play shows the frames of the sheet" {
   expect play("Ama", 2, none).panels[0].frames.size == 104
 }
 
+test "a story waits, shuffles, nods another ahead, shuffles up and enters the sea" {
+  river = River.named("Ama", 2)
+  expect play("Ama", 2, none).panels[0].frames
+    == [Act.wait, :shuffle, :nod, :shuffle, :enter].flat_map(act => sprite.frames(river, act))
+}
+
 test "a queue fills its lanes evenly, from the sea backward" {
   picture = queue(["a", "b", "c", "d", "e"], 0)
   expect picture.extent == Extent { width: 1368, height: 576 }
   expect picture.panels.map(panel => (panel.left, panel.top))
     == [(768, 0), (384, 0), (0, 0), (768, 288), (384, 288), (1152, 0)]
+}
+
+fn overlap(one: Panel, other: Panel) -> Bool {
+  one.left < other.left + other.extent.width
+    and other.left < one.left + one.extent.width
+    and one.top < other.top + other.extent.height
+    and other.top < one.top + one.extent.height
+}
+
+test "nobody in a queue is hidden behind another, behind the sea or off the picture" {
+  count = each(1..15)
+  picture = queue(List.filled_by(count, index => "guest {index}"), 0)
+  expect picture.panels.size == count + 1
+  for index, panel in picture.panels {
+    expect panel.left + panel.extent.width <= picture.extent.width
+    expect panel.top + panel.extent.height <= picture.extent.height
+    expect not picture.panels[..index].any(earlier => overlap(earlier, panel))
+  }
 }
 
 test "a river is the same whoever else is in the queue" {

@@ -23,6 +23,14 @@ test "fills and lines are written in order, inside their panel" {
       + "<path stroke='#000080' stroke-opacity='0.5' stroke-width='15' d='m10 10 20 0'/></svg>"
 }
 
+test "a backdrop lies under the whole picture, and without one it's transparent" {
+  bare = picture_of("A", [Drawing {}])
+  lines = encode(bare).lines().map(line => { "{line}" })
+  expect lines.all(line => not line.contains("<rect"))
+  expect encode(Picture { ..bare, backdrop: color(0x010203) }).lines().join("\n")
+    == (lines[..2] + ["<rect width='4' height='3' fill='#010203'/>"] + lines[2..]).join("\n")
+}
+
 test "frames take turns, and the first one shows in a viewer that doesn't animate" {
   text = encode(picture_of("A", [Drawing {}, Drawing {}]))
   expect text.contains("'inline'><animate attributeName='display' values='inline;none' dur='0.2s'")
