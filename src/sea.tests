@@ -1,3 +1,4 @@
+import ./drawing { color }
 import ./ppm
 import ./sea_search { is_near_color, missing_from }
 
@@ -25,6 +26,32 @@ test "tiles join without a seam" {
   }
 }
 
+// Four waves meet at a point. A pixel there may be half under each, which leaves a sixteenth bare.
+const most_bare_levels = 256 / 16
+
+// Paints the sea on black and on white, which only look different where the ground shows through.
+fn has_holes(sea: Drawing, extent: Extent, left: Size) -> Bool {
+  dark = ppm.paint(sea, extent, color(0x000000))
+  light = ppm.paint(sea, extent, color(0xffffff))
+  any y in 0..extent.height {
+    any x in left..extent.width {
+      Int(light.pixel(x, y).red) - Int(dark.pixel(x, y).red) > most_bare_levels
+    }
+  }
+}
+
+test "no ground shows through a tile" {
+  panel = tile(names_of(each(1, 3, 5, 6, 17, 101)), 0).panels[0]
+  expect not has_holes(panel.frames[0], panel.extent, 0)
+}
+
+test "no ground shows through a shore, past its first row of waves" {
+  (extent, edge) = (Extent { width: each(216, 384), height: 288 }, each(1, 100, 175))
+  water = shore(family(names_of(3), 0), extent, F64(edge), _ => true)
+  expect has_holes(water, extent, edge)
+  expect not has_holes(water, extent, edge + shore_wave_width / 2)
+}
+
 fn missing_from_tile(guests: [Text], wanted: [Text], seed: Int) -> List<Text> {
   panel = tile(guests, seed).panels[0]
   missing_from(panel.frames[0], panel.extent, wanted, seed)
@@ -33,6 +60,11 @@ fn missing_from_tile(guests: [Text], wanted: [Text], seed: Int) -> List<Text> {
 test "everyone's own motif is in plain view inside the tile" {
   names = names_of(each(1, 2, 3, 4, 5, 6, 7, 16, 17, 25, 26, 40, 101))
   expect missing_from_tile(names, names, each(0, -3)) == []
+}
+
+test "a tile has room for 256 motifs that are large enough to make out" {
+  names = names_of(256)
+  expect missing_from_tile(names, names, 0) == []
 }
 
 test "someone who hasn't gone in isn't found in the tile" {
