@@ -148,7 +148,7 @@ fn Canvas.paste(edit self, piece: Canvas, left: Size, top: Size) {
 }
 
 // PPM can't move or be transparent, so each panel shows its first frame, on some backdrop.
-pub fn encode(picture: Picture) -> List<u8> {
+pub fn encode(picture: Picture) -> List<u8> uses nothing {
   backdrop = picture.backdrop else cotton
   pieces = parallel.map(picture.panels, panel => paint(panel.frames[0], panel.extent, backdrop))
   var canvas = Canvas.new(picture.extent, backdrop)

@@ -73,7 +73,7 @@ fn title_element(title: Str) -> Html {
   "<title>{text}</title>"
 }
 
-pub fn encode(picture: Picture) -> Text {
+pub fn encode(picture: Picture) -> Text uses nothing {
   (width, height) = (picture.extent.width, picture.extent.height)
   backdrop: Text = match picture.backdrop {
     some(color) => "<rect width='{width}' height='{height}' fill='{paint(color)}'/>\n"
