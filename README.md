@@ -59,9 +59,9 @@ Tested, in every frame of all 18 body shapes that a name can give:
   the river, on its lake and on the river that it nods ahead. The foam keeps pace with it, and the
   spring's ripples spread outward.
 - The river is one ribbon that never folds or crosses itself, and its lake lies clear of it.
-- The frame after a loop's last is its first, and the loop has all but come to rest by then. No bend
-  jumps except the one that's cut off. Nor does the lake, which only comes from that bend and only
-  goes once it has soaked away.
+- The frame after a loop's last is its first, and the picture changes no more at that step than it
+  does on average. No bend jumps except the one that's cut off. Nor does the lake, which only comes
+  from that bend and only goes once it has soaked away.
 
 Tested on examples:
 - Rivers that people have don't change. src/known_rivers.tests records the choices for 3,000 names,

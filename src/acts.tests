@@ -141,7 +141,7 @@ test "nor do the head, the signs of patience, the grass or a passing river jump"
   }
 }
 
-test "a loop has all but come to rest by its last frame" {
+test "a loop's last frame is only a small step from its first" {
   (figure, act) = (each(every_figure()), each(Act.all.filter(act => act.loops)))
   (last, first) = (act.pose(figure, act.frames - 1), act.pose(figure, 0))
   for index, bend in last.course.bends {

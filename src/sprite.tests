@@ -116,6 +116,29 @@ test "the frame after a loop's last is its first, and every act starts from that
   }
 }
 
+// Adds up how much each pixel changes.
+fn change(before: ppm.Canvas, after: ppm.Canvas) -> Int {
+  var total = 0
+  for y in 0..cell.height {
+    for x in 0..cell.width {
+      (was, now) = (before.pixel(x, y), after.pixel(x, y))
+      for (from, to) in [(was.red, now.red), (was.green, now.green), (was.blue, now.blue)] {
+        total += (Int(to) - Int(from)).abs()
+      }
+    }
+  }
+
+  total
+}
+
+// The loop's own frames set the limit, so it doesn't need tuning when the motion changes.
+test "where a loop starts again, the picture changes no more than it does on average" {
+  (river, act) = (river_with(each(every_figure())), each(Act.all.filter(act => act.loops)))
+  painted = frames(river, act).map(frame => ppm.paint(frame, cell, cream))
+  steps = List.filled_by(act.frames - 1, frame => change(painted[frame], painted[frame + 1]))
+  expect change(painted[act.frames - 1], painted[0]) <= steps.sum() / steps.size
+}
+
 // Only the sea and a passing river may cross the edge.
 fn stays_in_cell(river: River, act: Act) -> Bool {
   beats(river.figure, act).all(beat => {
