@@ -41,18 +41,23 @@ Proved, for every call that returns:
 - A name gives one river for a seed, however it was typed. Which spellings count as one name is left
   to the Unicode library, and is only tested.
 - The schedule for the current moves the cloth downstream at both the head and the tail in every
-  frame, however the river's length changes, and adds up to a whole number of repeats in each loop.
-  Closing the loop hurries no frame by more than its share of one repeat. Measuring the river and
-  drawing the cloth by that schedule are only tested.
-- The family that a sea is drawn from holds the river of every name that was given, and no other.
+  frame, however the river's length changes, and adds up to a whole number of repeats at the head
+  in each loop. Closing the loop hurries no frame by more than its share of one repeat. Measuring
+  the river, drawing the cloth by that schedule and keeping it slow enough to follow are only
+  tested.
+- The family that's made from a list of names holds each one's river, and no other. That a repeated
+  name counts once, and that a sea is drawn from all of its names, are only tested.
 - A tile's seating plan gives every guest a seat, however many there are, and repeats exactly from
   one tile to the next.
 - Each row of a shore's seating plan seats every guest, and every shore that's drawn is long enough
   for that many waves. Drawing the waves from either plan, so that they show, is only tested.
 - Every act fills whole rows of the sheet.
+- `all` only succeeds after as many saves as it has pictures, none of which failed. What goes in
+  each file is only tested.
 
-The compiler checks that drawing uses no clock, file or outside source of chance. Indexes, sums and
-shapes that aren't finite are checked at run time, and a bad one stops the program.
+The compiler checks that drawing and encoding use no clock, file or outside source of chance.
+Indexes, sums and shapes that aren't finite are checked at run time, and a bad one stops the
+program.
 
 Tested, in every frame of all 18 body shapes that a name can give:
 - The drawn pattern moves downstream, and never so far in a frame that it seems to go backward: on
@@ -67,9 +72,10 @@ Tested on examples:
 - Rivers that people have don't change. src/known_rivers.tests records the choices for 3,000 names,
   eleven whole sheets and every motif.
 - The print stays between the banks. Sheets, stories, queues and SVG keep the frames in order.
-- Sea tiles match at their edges pixel by pixel, for up to 101 names.
-- Everyone's own motif is whole, upright and uncovered in the tile and in a queue's sea, for up to
-  about 100 names, and in the sea that a river has just entered. In a tile for thousands, each still
-  has a seat, but the motifs are too small to make out.
+- Nobody in a queue is hidden by another, for up to 14 names.
+- Sea tiles match at their edges pixel by pixel and have no holes, for up to 101 names.
+- Everyone's own motif is whole, upright and uncovered in a tile of up to 256 names, in a queue's
+  sea for up to 100, and in the sea that a river has just entered. In a fuller tile each still has a
+  seat, but a motif is under 16 pixels across, and for thousands it's too small to make out.
 
 Pixels are checked as the PPM painter paints them. No test opens an SVG in a browser.

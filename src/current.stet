@@ -21,8 +21,8 @@ pub fn flow(growths: Growths, drift: Drift) -> List<Int> {
     result[frame + 1] - result[frame] + growths[frame] >= drift
   }
 
-  // It goes no faster than it has to, beyond each frame's share of one repeat. A pattern that raced
-  // would seem to run backward.
+  // It goes no faster than it has to, beyond each frame's share of one repeat. That may still be
+  // fast enough to seem to run backward, which only the tests of finished frames rule out.
   claim every frame in 0..growths.size {
     result[frame + 1] - result[frame]
       <= drift + max(-Int(growths[frame]), 0) + threads_per_repeat.ceil_div(growths.size)
