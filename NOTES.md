@@ -1,21 +1,9 @@
 # Notes
 
 ## Open questions
-- The brief names WAV for sound, but describes no sound. The rivers are silent.
-- A waiting loop makes a new lake each time round, and still has to end as it began. So the last
-  lake soaks into the ground while the next bend deepens. Should lakes pile up instead?
-- A waiting loop starts again without a jump, but its bends turn back there without slowing much.
-  Should they ease to a rest? That would change every sheet that people have.
-- Should Turkish İ and ı match by case, and should invisible characters be ignored? Today IŞIK and
-  Işık are two rivers. So are Ama and an Ama that was pasted with a byte-order or direction mark,
-  and a name of only such marks isn't blank. Merging them would change some rivers that people have.
-- About one pair of names in 1,500 gets the very same motif in the same dyes, as Eve and Ian do, so
-  their sea looks like one person's. Telling them apart would make a river depend on its company.
-  Is another `--seed` remedy enough?
-- The river that's nodded ahead is a stranger, whose motif is in no sea. Should it be the next name?
-- Should the tile grow for a crowd? Today it's always 512 pixels, and its motifs shrink.
+- Should invisible characters be ignored? Today an Ama that was pasted with a byte-order or
+  direction mark isn't Ama, and a name of only such marks isn't blank.
 - Should `--out sea.ppm` choose PPM? Today only `--format` does, so that file would hold SVG.
-- Should `play` refuse PPM? Today it gives the first frame, which is the same for every act.
 
 ## Rules that must always hold
 1. The same name and seed always give the same river, whoever else is in the queue.
@@ -29,8 +17,14 @@
 - Names that differ only in case, in spaces at their ends or in how an accent was typed are one name.
   Turkish İ and ı are the exception, so IŞIK and Işık are two.
   A blank name is refused. The seed is 0 unless another is given.
+- The rivers are silent, so there's no WAV.
+- Two names may share a motif and its dyes, as Eve and Ian do. Another seed is the remedy.
+- A waiting loop's old lake soaks away while the next bend deepens. The loop needn't ease to a rest.
+- The river that's nodded ahead in a sheet or a story is a stranger, whose motif is in no sea.
 - The sea in a river's sheet carries only its own motif.
+- The sea tile is 512 pixels square, however many names it has.
 - The sea tile doesn't depend on the order of the names, and a repeated name counts once.
+- A moving picture as PPM is its first frame.
 - `play` repeats whatever it shows, so a story or the enter act cuts back to the start at its end.
 - In a queue, the first name is nearest the sea, and a lane holds up to four rivers. The sea there
   already shows the cloth that they'll make, with everyone's motif whole. It's too narrow for the

@@ -16,7 +16,7 @@ Build it with `stet release -o out/rivers`. Then:
 
 Open a queue or a story in a browser to see it move. `--seed` gives every name another river.
 Pictures are SVG, or PPM with `--format ppm`. Sprites have a transparent background in SVG. A PPM
-has a plain cotton one (#f4e9d0), and shows only the first frame of a moving picture.
+has a plain cotton one (#f4e9d0).
 
 ## The sheet
 
@@ -31,6 +31,19 @@ starts from the same frame, so any act can follow one that loops.
 | enter | 10-11 | 16 | no | It stretches into the sea with its eyes closed, and its motif spreads |
 
 A sheet is about 4 MB as SVG. A queue takes about 1.5 MB of file and 7 MB of memory for each name.
+
+## Limits
+
+- The rivers are silent.
+- Lakes don't pile up: the old one soaks away while the next bend deepens. The waiting loop starts
+  again without a jump, but doesn't ease to a rest first.
+- Turkish İ and ı aren't matched by case, so IŞIK and Işık are two names, with two rivers.
+- About one pair of names in 1,500 shares a motif and its dyes, as Eve and Ian do, so their sea
+  looks like one person's. Try another `--seed`.
+- The tile is always 512 pixels square, so its motifs shrink as names are added. Past 256 names
+  they're under 16 pixels across.
+- The river that's nodded ahead in a sheet or a story is a stranger, and none of the names given.
+- A moving picture as PPM is only its first frame, which for `play` is the same in every act.
 
 ## What's proved, and what's tested
 

@@ -4,7 +4,7 @@ import ./sea
 // No character from here on has a case or is a space.
 const first_untried_char = 0x20000
 
-// Its capital is I, whose small letter is i. NOTES.md asks the owner about it.
+// Its capital is I, whose small letter is i. So IŞIK and Işık are two names.
 const dotless_i = 'ı'
 
 fn tried_chars() -> List<Char> {
@@ -40,6 +40,7 @@ test "names that are nearly alike have their own rivers" {
     ("Ẹ́bùn", "Ẹ̀bùn"),
     ("Anne-Marie", "Anne Marie"),
     ("Ɛsi", "Esi"),
+    ("IŞIK", "Işık"),
     ("Ama", "Amma"),
     ("{"Nana ".repeat(99)}Ama", "{"Nana ".repeat(99)}Esi"),
   )
