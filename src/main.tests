@@ -27,6 +27,29 @@ test "a name of nothing but spaces is refused, whatever kind they are" with scen
   })
 }
 
+test "a pasted name gets the plain name's river" with scenarios {
+  with_tool(() => {
+    pasted = each("\u{feff}Ama", "\u{202a}Ama\u{202c}")
+    expect run_command("sea '{pasted}'") == run_command("sea Ama")
+  })
+}
+
+test "a name of nothing but invisible characters and spaces is refused" with scenarios {
+  with_tool(() => {
+    expect run_command("sea Kofi '{each("\u{200e}", "\u{202a} \u{202c}")}' --out sea.svg")
+      == CommandResult { exit_code: 2, stderr: "rivers: NAMES: can't be blank (see --help)\n" }
+    expect read_file_bytes("sea.svg") is none
+  })
+}
+
+test "a pasted name's sheet has the plain name's file" with scenarios {
+  with_tool(() => {
+    write_file("family/1-ama.svg/keep.txt", "in the way\n")
+    expect run_command("all '\u{feff} A\u{ad}ma\u{200e}' --out family")
+      == CommandResult { exit_code: 1, stderr: "rivers: \"family/1-ama.svg\": it's a folder\n" }
+  })
+}
+
 test "a picture that can't be saved exits with 1" with scenarios {
   with_tool(() => {
     expect run_command("sea Ama -o no/sea.svg")
