@@ -1,5 +1,6 @@
 // These tests run the real main on a simulated machine.
 import server/scenarios { CommandResult, read_file_bytes, run_command, write_file }
+import ./pasting { with_every_mark }
 
 fn with_tool(scene: fn()) { scenarios.run(main, autostart: false, scene) }
 
@@ -47,6 +48,26 @@ test "a pasted name's sheet has the plain name's file" with scenarios {
     write_file("family/1-ama.svg/keep.txt", "in the way\n")
     expect run_command("all '\u{feff} A\u{ad}ma\u{200e}' --out family")
       == CommandResult { exit_code: 1, stderr: "rivers: \"family/1-ama.svg\": it's a folder\n" }
+  })
+}
+
+// Pictures are compared byte for byte, so this covers their titles too.
+test "no command prints anything different for a name with invisible marks" with scenarios {
+  with_tool(() => {
+    command = each("sheet", "sea Zoë", "queue Kofi", "play --act shuffle")
+    name = each(" Zoe\u{308} ", " ")
+    expect run_command("{command} '{with_every_mark(name)}'") == run_command("{command} '{name}'")
+  })
+}
+
+test "all saves the same files for a name with invisible marks" with scenarios {
+  with_tool(() => {
+    expect run_command("all ' Zoe\u{308}' -o plain") == CommandResult {}
+    expect run_command("all '{with_every_mark(" Zoe\u{308}")}' -o pasted") == CommandResult {}
+    for file in ["1-zoë.svg", "sea.svg", "queue.svg"] {
+      plain = read_file_bytes("plain/{file}")
+      expect plain is not none and read_file_bytes("pasted/{file}") == plain
+    }
   })
 }
 

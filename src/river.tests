@@ -1,4 +1,5 @@
 // The claims take `key` on trust: they'd hold if it told every spelling apart, or no names at all.
+import ./pasting { pasted_marks, with_every_mark }
 import ./sea
 
 // No character from here on has a case or is a space.
@@ -17,6 +18,7 @@ fn retypings(name: Str) -> List<Text> {
     unicode.lower(name),
     unicode.nfd(name),
     unicode.nfc(name),
+    with_every_mark(name),
     " \u{a0}{name}\r\n\u{3000}",
   ]
 }
@@ -30,8 +32,42 @@ test "case, accents and spaces at its ends don't make another name, in any scrip
   expect split == [dotless_i]
 }
 
-test "no character inside a name is ignored" {
-  expect tried_chars().filter(char => key("a{char}b") == key("ab")) == []
+test "the marks that pasting adds are ignored, and every other character keeps its key" {
+  var changed = List<Char>()
+  for code in 0..=0x10ffff {
+    char = Char.of(u32(code)) else continue
+    name = "a{char}b"
+    expect (key(name) == "ab") == pasted_marks.has(char)
+    if key(name) != unicode.name_key(name) { changed.push(char) }
+  }
+
+  expect changed == pasted_marks
+}
+
+// These affect their neighbors: spaces are trimmed, accents are reordered and combined, and so are
+// the parts of a Korean syllable.
+const touchy_chars: List<Char> =
+  " \u{a0}eEßΣ\u{301}\u{323}\u{345}\u{1100}\u{1161}\u{200d}".char_list()
+
+type Keystroke = any_char(Char) | touchy(u8) | mark(u8)
+
+test "wherever marks stand in a name, it has the key that the rest has always had" (
+  keystrokes: List<Keystroke>,
+) {
+  var plain = "", pasted = ""
+  for keystroke in keystrokes {
+    char = match keystroke {
+      :any_char(drawn) => drawn
+      :touchy(index) => touchy_chars[index % touchy_chars.size]
+      :mark(index) => pasted_marks[index % pasted_marks.size]
+    }
+
+    pasted.push_char(char)
+    if not pasted_marks.has(char) { plain.push_char(char) }
+  }
+
+  expect key(plain) == unicode.name_key(plain)
+  expect key(pasted) == key(plain)
 }
 
 test "names that are nearly alike have their own rivers" {
