@@ -1,8 +1,6 @@
 # Notes
 
 ## Open questions
-- Should invisible characters be ignored? Today an Ama that was pasted with a byte-order or
-  direction mark isn't Ama, and a name of only such marks isn't blank.
 - Should `--out sea.ppm` choose PPM? Today only `--format` does, so that file would hold SVG.
 
 ## Rules that must always hold
@@ -12,8 +10,13 @@
 4. A waiting loop never jumps, even where it starts again.
 5. Sea tiles join without a seam, both across and down.
 6. Nobody who has gone in is missing from the sea.
+7. A name without the invisible characters below keeps exactly the river that it has always had, and
+   adding them to a name never changes any picture.
 
 ## Other rules
+- A name is treated as if these weren't in it: U+00AD, U+061C, U+200B, U+200E, U+200F, U+202A to
+  U+202E, U+2060, U+2066 to U+2069 and U+FEFF. Every other rule about names applies to what's left,
+  and an SVG's title leaves them out too. All other characters count, including U+200C and U+200D.
 - Names that differ only in case, in spaces at their ends or in how an accent was typed are one name.
   Turkish İ and ı are the exception, so IŞIK and Işık are two.
   A blank name is refused. The seed is 0 unless another is given.

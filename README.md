@@ -18,6 +18,9 @@ Open a queue or a story in a browser to see it move. `--seed` gives every name a
 Pictures are SVG, or PPM with `--format ppm`. Sprites have a transparent background in SVG. A PPM
 has a plain cotton one (#f4e9d0).
 
+Case, spaces at its ends and how an accent was typed make no difference to a name's river. Nor do the
+invisible marks that pasting often adds, which NOTES.md lists.
+
 ## The sheet
 
 Cells are 384 x 288, eight to a row, in reading order. Play them at 10 frames a second. Every act

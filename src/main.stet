@@ -36,7 +36,7 @@ data Play {
 Play is cli.Cli { act as "--act" }
 
 type Format = svg | ppm
-type Name = Text where not unicode.trim(it).is_empty(), "can't be blank"
+type Name = Text where not river.key(it).is_empty(), "can't be blank"
 type Names = List<Name> where it.size > 0
 
 Options is cli.Cli {

@@ -7,6 +7,7 @@ import ./drawing { Drawing }
 import ./dyes { Palette }
 import ./face { Crown, Habit }
 import ./figure { Depth, Figure, Girth, Lean }
+import ./invisible
 import ./motifs { Motif, Petals }
 
 pub data River {
@@ -20,9 +21,9 @@ pub data River {
   habit: Habit,
 }
 
-// Names that differ only in case, in spaces at their ends or in how an accent was typed are the
-// same.
-pub fn key(name: Str) -> Text { unicode.name_key(name) }
+// Names that differ only in invisible marks, in case, in spaces at their ends or in how an accent
+// was typed are the same. The marks go first, since one can shield a space or detach an accent.
+pub fn key(name: Str) -> Text { unicode.name_key(invisible.strip(name)) }
 
 fn pick<T: Copy>(edit rng: Rng, choices: [T]) -> T { choices[rng.below(choices.size)] }
 

@@ -2,6 +2,7 @@
 import markup
 import ./drawing { Color, Drawing, Mark, Panel, Picture, frames_per_second }
 import ./geometry { Point, whole }
+import ./invisible
 
 // Paths are written in whole tenths of a pixel, which keeps the files small.
 const units_per_pixel = 10
@@ -62,10 +63,11 @@ fn panel_element(panel: Panel) -> Text {
   "<svg x='{panel.left}' y='{panel.top}' width='{width}' height='{height}' viewBox='{view}'>{contents}</svg>\n"
 }
 
-// XML has no way to write most control characters, or the two non-characters here.
+// A title holds names, whose invisible marks mustn't change the file. XML has no way to write most
+// control characters, or the two non-characters here.
 fn title_element(title: Str) -> Html {
   var text = ""
-  for char in title.chars {
+  for char in invisible.strip(title).chars {
     is_forbidden = char < ' ' or char is '\u{fffe}' | '\u{ffff}'
     text.push_char(if is_forbidden { '\u{fffd}' } else { char })
   }
