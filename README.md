@@ -56,6 +56,9 @@ point, and are only tested.
 Proved, for every call that returns:
 - A name gives one river for a seed, however it was typed. Which spellings count as one name is left
   to the Unicode library, and is only tested.
+- Adding an invisible mark anywhere in a name leaves its river the same, and a name without such
+  marks goes to that library untouched. Which characters are those marks, and that they change no
+  title or file name either, are only tested.
 - The schedule for the current moves the cloth downstream at both the head and the tail in every
   frame, however the river's length changes, and adds up to a whole number of repeats at the head
   in each loop. Closing the loop hurries no frame by more than its share of one repeat. Measuring

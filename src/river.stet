@@ -23,7 +23,14 @@ pub data River {
 
 // Names that differ only in invisible marks, in case, in spaces at their ends or in how an accent
 // was typed are the same. The marks go first, since one can shield a space or detach an accent.
-pub fn key(name: Str) -> Text { unicode.name_key(invisible.strip(name)) }
+pub fn key(name: Str) -> Text {
+  // People's rivers were made from this key, so a name without marks has to keep it.
+  claim if not name.char_list().any(char => invisible.is_ignored(char)) {
+    result == unicode.name_key(name)
+  }
+
+  unicode.name_key(invisible.strip(name))
+}
 
 fn pick<T: Copy>(edit rng: Rng, choices: [T]) -> T { choices[rng.below(choices.size)] }
 
@@ -50,6 +57,13 @@ pub fn River.named(name: Str, seed: Int) -> River uses nothing {
 pub proof fn one_name_has_one_river(name: Str, retyped: Str, seed: Int) {
   require key(name) == key(retyped)
   claim identical(River.named(name, seed), River.named(retyped, seed))
+}
+
+// Adding an invisible mark anywhere in a name leaves its river the same.
+pub proof fn a_mark_changes_no_river(name: Str, pasted: Str, at: Size, mark: Char, seed: Int) {
+  require invisible.is_ignored(mark), at <= name.char_list().size
+  require pasted.char_list() == name.char_list()[..at] + [mark] + name.char_list()[at..]
+  claim identical(River.named(pasted, seed), River.named(name, seed))
 }
 
 // The river that this one nods ahead. It has the same dyes in other places, so it never looks the

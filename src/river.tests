@@ -1,4 +1,4 @@
-// The claims take `key` on trust: they'd hold if it told every spelling apart, or no names at all.
+// The claims take the library's key and the list of invisible marks on trust, so these test both.
 import ./pasting { pasted_marks, with_every_mark }
 import ./sea
 
