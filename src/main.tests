@@ -13,6 +13,29 @@ test "a picture is printed as SVG, or saved in the format that's asked for" with
   })
 }
 
+test "a file that ends in .ppm holds PPM" with scenarios {
+  with_tool(() => {
+    expect run_command("sea Ama Kofi --out sea.ppm") == CommandResult {}
+    expect read_file_bytes("sea.ppm") == ppm.encode(sea.tile(["Ama", "Kofi"], 0))
+  })
+}
+
+test "an ending that the picture wouldn't match is refused, and nothing is saved" with scenarios {
+  with_tool(() => {
+    only_two = "pictures are svg or ppm, so --out can't end in .png, .jpg, .jpeg or .gif"
+    (command, file, message) = each(
+      ("sea Ama --format svg", "sea.PPM", "--format is svg, but --out ends in .ppm"),
+      ("queue Ama --format ppm", "queue.svg", "--format is ppm, but --out ends in .svg"),
+      ("sheet Ama", "ama.png", only_two),
+      ("play Ama --format ppm", "story.gif", only_two),
+    )
+
+    expect run_command("{command} --out {file}")
+      == CommandResult { exit_code: 2, stderr: "rivers: {message} (see --help)\n" }
+    expect read_file_bytes(file) is none
+  })
+}
+
 test "a wrong command line exits with 2" with scenarios {
   with_tool(() => {
     result =
