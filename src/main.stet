@@ -76,7 +76,23 @@ fn save_all(folder: Path, names: Names, seed: Int, format: Format) {
   io.save("{folder}/queue.{format.name}", encode(scenes.queue(names, seed), format))
 }
 
+// Whether someone who reads this lowercase file name would be surprised to find `format` in it.
+spec fn misleads(file: Str, format: Format) -> Bool {
+  file.ends_with(if format is :ppm { ".svg" } else { ".ppm" })
+    or file.ends_with(".png")
+    or file.ends_with(".jpg")
+    or file.ends_with(".jpeg")
+    or file.ends_with(".gif")
+}
+
 fn run(options: Options) {
+  // A single picture is never encoded in a format that its file's ending contradicts.
+  claim before encode(_, format) {
+    if options.command is not :all(_) and options.out is some(file) {
+      not misleads(file.text().lower_ascii(), format)
+    }
+  }
+
   (seed, out) = (options.seed, options.out?.path())
   picture = match options.command {
     :all(names) => {

@@ -1,5 +1,5 @@
 // These tests run the real main on a simulated machine.
-import server/scenarios { CommandResult, read_file_bytes, run_command, write_file }
+import server/scenarios { CommandResult, read_file, read_file_bytes, run_command, write_file }
 import ./pasting { with_every_mark }
 
 fn with_tool(scene: fn()) { scenarios.run(main, autostart: false, scene) }
@@ -33,6 +33,71 @@ test "an ending that the picture wouldn't match is refused, and nothing is saved
     expect run_command("{command} --out {file}")
       == CommandResult { exit_code: 2, stderr: "rivers: {message} (see --help)\n" }
     expect read_file_bytes(file) is none
+  })
+}
+
+// Tells a picture's format as a viewer would, by its first bytes.
+fn format_of_file(path: Str) -> Format? {
+  bytes = try read_file_bytes(path)
+  if bytes.starts_with("<svg ") { return :svg }
+  if bytes.starts_with("P6\n") { return :ppm }
+  none
+}
+
+fn format_option(asked: Format?) -> Text { asked.map(format => "-f {format.name}") else "" }
+
+test "a saved picture is in the format that its ending names, or it isn't saved" with scenarios {
+  with_tool(() => {
+    (file, named) = each(
+      ("a.svg", Format.svg),
+      ("a.ppm.SVG", :svg),
+      ("a.png.sVg", :svg),
+      ("a.ppm", :ppm),
+      ("a.svg.PpM", :ppm),
+      (".ppm", :ppm),
+    )
+
+    asked: Format? = each(none, :svg, :ppm)
+    write_file(file, "kept")
+    result = run_command("sea Ama {format_option(asked)} -o {file}")
+    if asked is none or asked == named {
+      expect result == CommandResult {} and format_of_file(file) == named
+    } else {
+      expect result.exit_code == 2 and read_file(file) == "kept"
+      expect result.stderr.contains("svg") and result.stderr.contains("ppm")
+    }
+  })
+}
+
+test "no command saves a picture under another format's ending" with scenarios {
+  with_tool(() => {
+    command = each("sheet", "sea", "queue", "play")
+    file = each("a.png", "a.jpg", "a.jpeg", "a.gif", "a.svg.PNG", "a.ppm.JpEg")
+    write_file(file, "kept")
+    result = run_command("{command} Ama {format_option(each(none, :svg, :ppm))} -o {file}")
+    expect result.exit_code == 2 and result.stderr.contains("pictures are svg or ppm")
+    expect read_file(file) == "kept"
+  })
+}
+
+test "any other ending leaves the format to --format" with scenarios {
+  with_tool(() => {
+    file = each("ppm", "a_svg", "apng", "a.ppm.txt", "a.svgz", "a.ppm/b", "a.png/b")
+    asked: Format? = each(none, :ppm)
+    write_file(file, "replaced")
+    expect run_command("sea Ama {format_option(asked)} -o {file}") == CommandResult {}
+    expect format_of_file(file) == (asked else :svg)
+  })
+}
+
+test "the ending of all's folder means nothing, and its files match their own" with scenarios {
+  with_tool(() => {
+    (folder, asked): (Str, Format?) = each(("family.png", none), ("a.ppm", none), ("a.svg", :ppm))
+    expect run_command("all Ama {format_option(asked)} --out {folder}") == CommandResult {}
+    format = asked else :svg
+    for stem in ["1-ama", "sea", "queue"] {
+      expect format_of_file("{folder}/{stem}.{format.name}") == format
+    }
   })
 }
 
