@@ -1,7 +1,8 @@
 # Notes
 
 ## Open questions
-- Should `--out sea.ppm` choose PPM? Today only `--format` does, so that file would hold SVG.
+- Should a link's target choose the format too? Only the ending of `--out` is looked at, so
+  `--out latest` saves SVG even if that's a link to sea.ppm.
 
 ## Rules that must always hold
 1. The same name and seed always give the same river, whoever else is in the queue.
@@ -12,6 +13,7 @@
 6. Nobody who has gone in is missing from the sea.
 7. A name without the invisible characters below keeps exactly the river that it has always had, and
    adding them to a name never changes any picture.
+8. A saved picture whose file name ends in `.svg` or `.ppm` is in that format.
 
 ## Other rules
 - A name is treated as if these weren't in it: U+00AD, U+061C, U+200B, U+200E, U+200F, U+202A to
@@ -34,6 +36,9 @@
   tile's arrangement, so each of its rows takes everyone in turn.
 - The foam in the shallows keeps pace with the pattern, and the spring's ripples spread outward.
 - A lake's pattern keeps flowing. The lake stays on the shore when its river goes into the sea.
+- For a command that saves one picture, `--out` ending in `.svg` or `.ppm`, in any case, chooses that
+  format, and a `--format` that names the other is refused. `.png`, `.jpg`, `.jpeg` and `.gif` are
+  always refused. A refusal creates or changes no file. The ending of `all`'s folder means nothing.
 - `all` names a sheet by its place and its name's first 50 characters, as in `1-ama.svg`, with `_`
   for anything but a letter or a digit. It replaces files that have the same names, and leaves any
   others, such as an earlier family's sheets. If a save fails it stops, and keeps what it has saved.

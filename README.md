@@ -9,7 +9,7 @@ Build it with `stet release -o out/rivers`. Then:
 
     out/rivers all Ama Kofi Esi --out family      # a sheet each, their sea tile and their queue
     out/rivers sheet Ama > ama.svg                # one animation sheet
-    out/rivers sea Ama Kofi Esi -f ppm > sea.ppm  # a 512 x 512 tile with everyone's motif
+    out/rivers sea Ama Kofi Esi --out sea.ppm     # a 512 x 512 tile with everyone's motif
     out/rivers queue Ama Kofi Esi > queue.svg     # all of them, waiting by the sea
     out/rivers play Ama --seed 7 > story.svg      # one river's whole story
     out/rivers play Ama --act nod > nod.svg       # or one act of it
@@ -17,6 +17,10 @@ Build it with `stet release -o out/rivers`. Then:
 Open a queue or a story in a browser to see it move. `--seed` gives every name another river.
 Pictures are SVG, or PPM with `--format ppm`. Sprites have a transparent background in SVG. A PPM
 has a plain cotton one (#f4e9d0).
+
+If `--out` is a file that ends in `.svg` or `.ppm`, that chooses the format, and `--format` can't
+name the other one. `.png`, `.jpg`, `.jpeg` and `.gif` are refused. Only the name that's given to
+`--out` counts, so with `> sea.ppm`, or a link to such a file, say `--format ppm`.
 
 Case, spaces at its ends and how an accent was typed make no difference to a name's river. Nor do the
 invisible marks that pasting often adds, which NOTES.md lists.
@@ -71,6 +75,9 @@ Proved, for every call that returns:
 - Each row of a shore's seating plan seats every guest, and every shore that's drawn is long enough
   for that many waves. Drawing the waves from either plan, so that they show, is only tested.
 - Every act fills whole rows of the sheet.
+- A command that saves one picture never picks PPM for an `--out` that ends in `.svg`, or SVG for
+  `.ppm`, or either for `.png`, `.jpg`, `.jpeg` or `.gif`. That the file then holds the format that
+  was picked, that other endings are accepted and that `all`'s files match theirs are only tested.
 - `all` only succeeds after as many saves as it has pictures, none of which failed. What goes in
   each file is only tested.
 

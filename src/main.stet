@@ -16,9 +16,10 @@ const most_chars_in_file_name = 50
 
 // Turns names into patient, cloth-patterned rivers.
 data Options {
-  seed: Int = 0,          // another seed gives every name another river
-  format: Format = :svg,  // how to write pictures
-  out: cli.File?,         // save here instead of printing
+  seed: Int = 0,    // another seed gives every name another river
+  format: Format?,  // how to write pictures, svg by default
+  // save here instead of printing; a file's ending chooses the format
+  out: cli.File?,
   command: Command,
 } where command is not :all(_) or out is not none, "all needs a folder, as in --out family"
 
@@ -41,6 +42,27 @@ type Names = List<Name> where it.size > 0
 
 Options is cli.Cli {
   seed as "-s --seed N", format as "-f --format", out as "-o --out PATH", command as "COMMAND"
+}
+
+// Fails if --out names a format that pictures don't come in, or that --format contradicts.
+fn choose_format(options: Options) -> Format {
+  asked = options.format else :svg
+  if options.command is :all(_) { return asked }  // Its --out is a folder.
+
+  file = (options.out else return asked).text().lower_ascii()
+  if [".png", ".jpg", ".jpeg", ".gif"].any(ending => file.ends_with(ending)) {
+    fail cli.invalid(
+      "rivers",
+      "pictures are svg or ppm, so --out can't end in .png, .jpg, .jpeg or .gif",
+    )
+  }
+
+  named = Format.all.first_where(format => file.ends_with(".{format.name}")) else return asked
+  if options.format is not none and asked != named {
+    fail cli.invalid("rivers", "--format is {asked.name}, but --out ends in .{named.name}")
+  }
+
+  named
 }
 
 fn encode(picture: Picture, format: Format) -> List<u8> {
@@ -93,10 +115,10 @@ fn run(options: Options) {
     }
   }
 
-  (seed, out) = (options.seed, options.out?.path())
+  (seed, out, format) = (options.seed, options.out?.path(), choose_format(options))
   picture = match options.command {
     :all(names) => {
-      save_all(out else panic("Options requires a folder"), names, seed, options.format)
+      save_all(out else panic("Options requires a folder"), names, seed, format)
       return
     }
     :sheet(name) => sheet.sheet(name, seed)
@@ -105,12 +127,17 @@ fn run(options: Options) {
     :play(name, play) => scenes.play(name, seed, play.act)
   }
 
-  io.save_or_print(out, add => add(encode(picture, options.format)))
+  io.save_or_print(out, add => add(encode(picture, format)))
 }
 
 fn main() -> u8 {
   options = cli.read<Options>("rivers") catch e { return cli.report(e) }
-  run(options) catch e { return io.report(1, "rivers: {e}") }
+  run(options) catch e {
+    return match e {
+      cli.Error(refusal) => cli.report(refusal)
+      io.Error(failure) => io.report(1, "rivers: {failure}")
+    }
+  }
 
   0
 }

@@ -101,6 +101,12 @@ test "the ending of all's folder means nothing, and its files match their own" w
   })
 }
 
+test "the help says that the ending chooses the format" with scenarios {
+  with_tool(() => {
+    expect run_command(each("--help", "sea --help")).stdout.contains("chooses the format")
+  })
+}
+
 test "a wrong command line exits with 2" with scenarios {
   with_tool(() => {
     result =

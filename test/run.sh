@@ -13,6 +13,8 @@ expect_ppm() {
 expect_ppm sea.ppm 512 512
 "$PROGRAM" sea Esi Ama Kofi --format ppm --out again.ppm
 cmp sea.ppm again.ppm
+"$PROGRAM" sea Ama Kofi Esi --out ending.PPM
+cmp sea.ppm ending.PPM
 
 # A river's sheet is the same in another run, alone or with its family.
 "$PROGRAM" all Ama Kofi Esi --format ppm --out family
