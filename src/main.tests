@@ -182,6 +182,17 @@ test "each command draws its own picture, from the seed that's given" with scena
 
 expect sheet_file_stem(0, " Zoë O'Neil") == "1-zoë_o_neil"
 expect sheet_file_stem(9, "𠮷".repeat(999)).size == 203
+expect sheet_file_stem(0, "Adébáyọ̀") == "1-adébáyọ̀"
+
+test "a sheet's file keeps its name's vowel signs" with scenarios {
+  with_tool(() => {
+    write_file("family/2-प्रिया.svg/keep.txt", "in the way\n")
+    result = run_command("all Adébáyọ̀ प्रिया --out family")
+    expect result
+      == CommandResult { exit_code: 1, stderr: "rivers: \"family/2-प्रिया.svg\": it's a folder\n" }
+    expect format_of_file("family/1-adébáyọ̀.svg") == :svg
+  })
+}
 
 test "all saves every picture in its folder, whatever the names are" with scenarios {
   with_tool(() => {
