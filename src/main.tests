@@ -184,6 +184,41 @@ expect sheet_file_stem(0, " Zoë O'Neil") == "1-zoë_o_neil"
 expect sheet_file_stem(9, "𠮷".repeat(999)).size == 203
 expect sheet_file_stem(0, "Adébáyọ̀") == "1-adébáyọ̀"
 
+// Looks back past any marks, to see whether they sit on a letter or a digit.
+fn is_spelling(chars: [Char], at: Size) -> Bool {
+  labels = chars[..at + 1].map(char => { "{unicode.category(char).label}" })
+  base = labels.last_where(label => not label.starts_with("M")) else return false
+  base.starts_with("L") or base == "Nd"
+}
+
+fn expected_stem(name: Str) -> Text {
+  chars = river.key(name).char_list()
+  kept =
+    List.filled_by(min(chars.size, 50), at => if is_spelling(chars, at) { chars[at] } else { '_' })
+  "1-{Text.from_chars(kept)}"
+}
+
+test "a file's name keeps letters, digits and the marks on them, in any script" {
+  for code in 0..0x20000 {
+    char = Char.of(u32(code)) else continue
+    name = "{char}क{char}{char}-{char}"
+    expect sheet_file_stem(0, name) == expected_stem(name)
+  }
+}
+
+// Letters, a digit, each kind of mark, and things that a mark mustn't be kept after.
+const stem_chars: List<Char> = "qप7\u{300}\u{93f}\u{20dd}_/. \u{200d}\u{200e}".char_list()
+
+test "a mark is only kept after something that was kept" (picks: List<u8>) {
+  name = Text.from_chars(picks.map(pick => stem_chars[pick % stem_chars.size]))
+  expect sheet_file_stem(0, name) == expected_stem(name)
+}
+
+expect sheet_file_stem(0, "\u{300}\u{300}q_\u{300}7\u{20dd}\u{300}") == "1-__q__7\u{20dd}\u{300}"
+
+// Combining marks count toward the 50 characters, and ignored ones don't.
+expect sheet_file_stem(0, "q{"\u{200e}\u{300}".repeat(99)}") == "1-q{"\u{300}".repeat(49)}"
+
 test "a sheet's file keeps its name's vowel signs" with scenarios {
   with_tool(() => {
     write_file("family/2-प्रिया.svg/keep.txt", "in the way\n")
