@@ -40,7 +40,8 @@
   format, and a `--format` that names the other is refused. `.png`, `.jpg`, `.jpeg` and `.gif` are
   always refused. A refusal creates or changes no file. The ending of `all`'s folder means nothing.
 - `all` names a sheet by its place and its name's first 50 characters, as in `1-ama.svg`, with `_`
-  for anything but a letter or a digit. It replaces files that have the same names, and leaves any
+  for anything but a letter, a digit or a combining mark that follows a character that was kept.
+  Combining marks count toward the 50. It replaces files that have the same names, and leaves any
   others, such as an earlier family's sheets. If a save fails it stops, and keeps what it has saved.
 - A wrong command line exits with 2, and a picture that can't be written with 1. A closed pipe, as
   after `| head`, ends it quietly with 141.

@@ -97,6 +97,8 @@ Tested, in every frame of all 18 body shapes that a name can give:
 Tested on examples:
 - Rivers that people have don't change. src/known_rivers.tests records the choices for 3,000 names,
   eleven whole sheets and every motif.
+- No command's output changes when invisible marks are added to a name. A sheet's file name keeps
+  letters, digits and the accents and vowel signs on them.
 - The print stays between the banks. Sheets, stories, queues and SVG keep the frames in order.
 - Nobody in a queue is hidden by another, for up to 14 names.
 - Sea tiles match at their edges pixel by pixel and have no holes, for up to 101 names.

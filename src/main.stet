@@ -72,11 +72,18 @@ fn encode(picture: Picture, format: Format) -> List<u8> {
   }
 }
 
-// Names can hold anything, so a file gets its river's place in the queue and the name's letters.
+fn is_combining_mark(char: Char) -> Bool {
+  unicode.category(char) is :nonspacing_mark | :spacing_mark | :enclosing_mark
+}
+
+// Names can hold anything, so a file gets its river's place in the queue and the name's letters and
+// digits, with the accents and vowel signs that sit on them.
 fn sheet_file_stem(place: Size, name: Str) -> Text {
-  var stem = "{place + 1}-"
+  var stem = "{place + 1}-", is_kept = false
   for char in river.key(name).char_list().first_items(most_chars_in_file_name) {
-    stem.push_char(if unicode.is_letter(char) or unicode.is_digit(char) { char } else { '_' })
+    // A mark goes the same way as the character before it.
+    if not is_combining_mark(char) { is_kept = unicode.is_letter(char) or unicode.is_digit(char) }
+    stem.push_char(if is_kept { char } else { '_' })
   }
 
   stem

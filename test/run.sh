@@ -23,6 +23,12 @@ expect_ppm family/queue.ppm 1368 288
 cmp family/sea.ppm sea.ppm
 "$PROGRAM" sheet Kofi --format ppm | cmp - family/2-kofi.ppm
 
+# A pasted name has the plain name's sheet, and a file's name keeps its accents and vowel signs.
+"$PROGRAM" all "$(printf '\357\273\277Kofi')" Adébáyọ̀ प्रिया --format ppm --out pasted
+cmp pasted/1-kofi.ppm family/2-kofi.ppm
+test -f pasted/2-adébáyọ̀.ppm
+test -f pasted/3-प्रिया.ppm
+
 # The optimized program draws the river that src/known_rivers.tests records, and so does its PPM.
 test "$("$PROGRAM" sheet Ama | sha256sum | cut -c 1-16)" = da0e42681bb24c3d
 test "$(sha256sum < family/1-ama.ppm | cut -c 1-16)" = 7a3dbd19b0d4bb54
