@@ -12,7 +12,6 @@ pub fn strip(text: Str) -> Text {
   claim if not text.char_list().any(char => is_ignored(char)) { result == text }
 
   stripped = Text.from_chars(text.char_list().filter(char => not is_ignored(char)))
-  proof unicode.utf8_round_trips_text(text)
   proof unicode.utf8_round_trips_text(stripped)
   stripped
 }
