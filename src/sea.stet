@@ -66,6 +66,7 @@ pub fn family(names: [Text], seed: Int) -> List<River> {
 
   var sorted = names.sorted_by(name => river.key(name))
   sorted.dedup_by(name => river.key(name))
+  prove every name in sorted { names.has(name) }  // This keeps the proof's search short.
   sorted.map(name => River.named(name, seed))
 }
 
