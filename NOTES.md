@@ -1,8 +1,7 @@
 # Notes
 
 ## Open questions
-- Should a link's target choose the format too? Only the ending of `--out` is looked at, so
-  `--out latest` saves SVG even if that's a link to sea.ppm.
+None.
 
 ## Rules that must always hold
 1. The same name and seed always give the same river, whoever else is in the queue.
@@ -14,6 +13,10 @@
 7. A name without the invisible characters below keeps exactly the river that it has always had, and
    adding them to a name never changes any picture.
 8. A saved picture whose file name ends in `.svg` or `.ppm` is in that format.
+9. In a procession, everyone goes in exactly once. In every frame, the sea shows everyone who has
+   gone in, with a motif that's whole and uncovered, and nobody who hasn't begun to.
+10. In a procession, no river jumps, moves backward, vanishes on land or hides another, even where
+    one step meets the next. Rules 1 to 3 hold there too.
 
 ## Other rules
 - A name is treated as if these weren't in it: U+00AD, U+061C, U+200B, U+200E, U+200F, U+202A to
@@ -36,9 +39,25 @@
   tile's arrangement, so each of its rows takes everyone in turn.
 - The foam in the shallows keeps pace with the pattern, and the spring's ripples spread outward.
 - A lake's pattern keeps flowing. The lake stays on the shore when its river goes into the sea.
+- A procession plays once, on cotton, and stays on its last frame, which has no river or lake. It has
+  one lane, with the first name nearest the sea and up to four places in view. A repeated name counts
+  once, at its first place, and more than 12 different names are refused. Its SVG takes at most 8 MB
+  for each name.
+- A procession's steps last 32 frames, and a river with nothing else to do waits. First everyone
+  waits. Then, until nobody is left: the front river nods the second ahead, if `--ahead` named it;
+  that one, or else the front river, enters; and anyone behind the gap moves up with their lake.
+- The relative who's nodded ahead comes past at full size, beside the lane, and enters from there.
+  It leaves its lake at its old place. A lake that's left soaks away while its river enters.
+- A procession's sea starts plain. A river slips under its waves, and dyes its own share of them. In
+  the last frame, nobody has more than twice as many whole waves as anyone else.
+- A procession refuses an `--ahead` that isn't in the queue or is its first, and names it. It refuses
+  a `--frame` that it doesn't have, and gives its last. It refuses `--timetable` with `--frame`,
+  `--format` or `--out`. `--frame` draws exactly what the moving picture shows.
+- A timetable spells a name as the queue first gives it, without end spaces or ignored characters.
 - For a command that saves one picture, `--out` ending in `.svg` or `.ppm`, in any case, chooses that
   format, and a `--format` that names the other is refused. `.png`, `.jpg`, `.jpeg` and `.gif` are
   always refused. A refusal creates or changes no file. The ending of `all`'s folder means nothing.
+  Only the ending given to `--out` counts, never a link's target.
 - `all` names a sheet by its place and its name's first 50 characters, as in `1-ama.svg`, with `_`
   for anything but a letter, a digit or a combining mark that follows a character that was kept.
   Combining marks count toward the 50. It replaces files that have the same names, and leaves any
