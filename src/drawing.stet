@@ -1,5 +1,5 @@
 // What a picture is made of, before it's written as SVG or PPM.
-import ./geometry { Placement, Point }
+import ./geometry { Placement, Point, point }
 
 pub data Color { red: u8, green: u8, blue: u8, opacity: F64 = 1.0 }
 
@@ -55,7 +55,35 @@ pub data Panel { left: Size = 0, top: Size = 0, extent: Extent, frames: Frames }
 
 pub const frames_per_second = 10
 
-// A picture without a backdrop is transparent, in a format that allows that.
-pub data Picture { title: Text, extent: Extent, backdrop: Color? = none, panels: List<Panel> }
+// It's in whole pixels, so a drawing looks the same wherever it's put.
+pub data Offset { x: Int, y: Int }
+
+// Where something is in each frame, or none while it's hidden. The frames play once, and stay on
+// the last.
+pub type Track = List<Offset?> where it.size > 0
+
+// A drawing that's kept only once, however many frames show it.
+pub data Cutout { drawing: Drawing, track: Track }
+
+// A picture without a backdrop is transparent, in a format that allows that. Its cutouts lie over
+// its panels, and later ones cover earlier ones.
+pub data Picture {
+  title: Text,
+  extent: Extent,
+  backdrop: Color? = none,
+  panels: List<Panel> = [],
+  cutouts: List<Cutout> = [],
+}
+
+// Returns what these cutouts show in one frame.
+pub fn assemble(cutouts: [Cutout], frame: Size) -> Drawing {
+  var shown = Drawing {}
+  for cutout in cutouts {
+    some(offset) = cutout.track[frame] else continue
+    shown.place(cutout.drawing, Placement { at: point(F64(offset.x), F64(offset.y)) })
+  }
+
+  shown
+}
 
 expect color(0x1a2b3c) == Color { red: 0x1a, green: 0x2b, blue: 0x3c }

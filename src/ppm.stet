@@ -147,11 +147,12 @@ fn Canvas.paste(edit self, piece: Canvas, left: Size, top: Size) {
   }
 }
 
-// PPM can't move or be transparent, so each panel shows its first frame, on some backdrop.
+// PPM can't move or be transparent, so it shows the first frame, on some backdrop.
 pub fn encode(picture: Picture) -> List<u8> uses nothing {
   backdrop = picture.backdrop else cotton
   pieces = parallel.map(picture.panels, panel => paint(panel.frames[0], panel.extent, backdrop))
   var canvas = Canvas.new(picture.extent, backdrop)
   for index, panel in picture.panels { canvas.paste(pieces[index], panel.left, panel.top) }
+  for mark in drawing.assemble(picture.cutouts, 0).marks { canvas.paint(mark) }
   concat(["P6\n{picture.extent.width} {picture.extent.height}\n255\n", canvas.rgb])
 }

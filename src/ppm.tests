@@ -1,4 +1,4 @@
-import ./drawing { Panel, color }
+import ./drawing { Cutout, Offset, Panel, Track, color }
 import ./geometry { circle, polygon }
 
 const black = color(0x000000)
@@ -38,5 +38,24 @@ test "a panel stays in its own rectangle, and shows its first frame" {
   extent = Extent { width: 3, height: 1 }
   pixels: List<u8> = [0, 0, 0, 1, 2, 3, 0, 0, 0]
   expect encode(Picture { title: "", extent, backdrop: black, panels: [panel] })
+    == concat(["P6\n3 1\n255\n", pixels])
+}
+
+fn gray_cutout(level: u8, track: Track) -> Cutout {
+  var tile = Drawing {}
+  tile.fill(box(0.0, 0.0, 2.0, 1.0), Color { red: level, green: level, blue: level })
+  Cutout { drawing: tile, track }
+}
+
+test "cutouts are painted in order, where their first frame has them" {
+  (left, right) = (Offset { x: -1, y: 0 }, Offset { x: 0, y: 0 })
+  cutouts: List<Cutout> = [
+    gray_cutout(1, [right, none]),
+    gray_cutout(2, [left, right]),
+    gray_cutout(3, [none, right]),
+  ]
+  extent = Extent { width: 3, height: 1 }
+  pixels: List<u8> = [2, 2, 2, 1, 1, 1, 0, 0, 0]
+  expect encode(Picture { title: "", extent, backdrop: black, cutouts })
     == concat(["P6\n3 1\n255\n", pixels])
 }

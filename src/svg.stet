@@ -1,6 +1,6 @@
 // Writes a picture as SVG. Only the title holds outside text, so only it needs escaping.
 import markup
-import ./drawing { Color, Drawing, Mark, Panel, Picture, frames_per_second }
+import ./drawing { Color, Cutout, Drawing, Extent, Mark, Panel, Picture, frames_per_second }
 import ./geometry { Point, whole }
 import ./invisible
 
@@ -52,15 +52,55 @@ fn timed_frame(frames: [Drawing], index: Size) -> Text {
     """
 }
 
+// Cuts off whatever the contents put outside this rectangle.
+fn window(left: Size, top: Size, extent: Extent, contents: Str) -> Text {
+  (width, height) = (extent.width, extent.height)
+  view = "0 0 {width * units_per_pixel} {height * units_per_pixel}"
+  "<svg x='{left}' y='{top}' width='{width}' height='{height}' viewBox='{view}'>{contents}</svg>\n"
+}
+
 fn panel_element(panel: Panel) -> Text {
   contents = match panel.frames {
     [still] => paths(still)
     else => List.filled_by(panel.frames.size, index => timed_frame(panel.frames, index)).join("")
   }
 
-  (width, height) = (panel.extent.width, panel.extent.height)
-  view = "0 0 {width * units_per_pixel} {height * units_per_pixel}"
-  "<svg x='{panel.left}' y='{panel.top}' width='{width}' height='{height}' viewBox='{view}'>{contents}</svg>\n"
+  window(panel.left, panel.top, panel.extent, contents)
+}
+
+// Returns when a frame starts, as a share of the whole. It's a millionth early, so that rounding
+// can't show the frame before to someone who seeks to that very moment.
+fn key_time(frame: Size, frames: Size) -> Text {
+  if frame == 0 { "0" } else { "0.{(frame * 1_000_000 / frames - 1).zero_pad(6)}" }
+}
+
+// Plays a value for each frame, once. Only the changes are written, and nothing if there are none.
+fn animation(element: Str, values: [Text]) -> Text {
+  var changes: List<Size> = [0]
+  for frame in 1..values.size {
+    if values[frame] != values[frame - 1] { changes.push(frame) }
+  }
+
+  if changes.size == 1 { return "" }
+  turns = changes.map(frame => values[frame]).join(";")
+  times = changes.map(frame => key_time(frame, values.size)).join(";")
+  seconds = F64(values.size) / F64(frames_per_second)
+  "<{element} calcMode='discrete' values='{turns}' keyTimes='{times}' dur='{seconds}s' fill='freeze'/>"
+}
+
+fn cutout_element(cutout: Cutout) -> Text {
+  // While it's hidden, it stays where it was last seen, or where it will first be.
+  var at = cutout.track.filter_map(offset => offset).first() else return ""
+  var displays = List<Text>(), shifts = List<Text>()
+  for offset in cutout.track {
+    at = offset else at
+    displays.push(if offset is none { "none" } else { "inline" })
+    shifts.push("{at.x * units_per_pixel} {at.y * units_per_pixel}")
+  }
+
+  timing = animation("animate attributeName='display'", displays)
+    + animation("animateTransform attributeName='transform' type='translate'", shifts)
+  "<g display='{displays[0]}' transform='translate({shifts[0]})'>{timing}{paths(cutout.drawing)}</g>"
 }
 
 // A title holds names, whose invisible marks mustn't change the file. XML has no way to write most
@@ -82,11 +122,16 @@ pub fn encode(picture: Picture) -> Text uses nothing {
     none => ""
   }
 
-  panels = picture.panels.map(panel => panel_element(panel)).join("")
+  var layers = picture.panels.map(panel => panel_element(panel))
+  if not picture.cutouts.is_empty() {
+    cutouts = picture.cutouts.map(cutout => cutout_element(cutout)).join("")
+    layers.push(window(0, 0, picture.extent, cutouts))
+  }
+
   """
     <svg xmlns='http://www.w3.org/2000/svg' width='{width}' height='{height}' viewBox='0 0 {width} {height}' fill='none' stroke-linecap='round' stroke-linejoin='round'>
     {title_element(picture.title).text()}
-    {backdrop}{panels}</svg>
+    {backdrop}{layers.join("")}</svg>
 
     """
 }

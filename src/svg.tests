@@ -1,4 +1,4 @@
-import ./drawing { Extent, color }
+import ./drawing { Offset, Track, color }
 import ./geometry { polygon }
 
 fn picture_of(title: Str, take frames: List<Drawing>) -> Picture {
@@ -55,4 +55,30 @@ test "each frame shows in its own turn" {
 test "a title can't break the file" {
   expect encode(picture_of("<a> & \u{1}", [Drawing {}])).lines()[1]
     == "<title>&lt;a&gt; &amp; \u{fffd}</title>"
+}
+
+fn cutout_on(track: Track) -> Cutout {
+  var speck = Drawing {}
+  speck.fill(polygon([(1.0, 2.0)]), color(0x000000))
+  Cutout { drawing: speck, track }
+}
+
+test "a cutout is written once, plays once and stays on its last frame" {
+  (here, there) = (Offset { x: -1, y: 0 }, Offset { x: 2, y: 3 })
+  expect cutout_element(cutout_on([none, here, here, none, there]))
+    == "<g display='none' transform='translate(-10 0)'>"
+      + "<animate attributeName='display' calcMode='discrete' values='none;inline;none;inline' "
+      + "keyTimes='0;0.199999;0.599999;0.799999' dur='0.5s' fill='freeze'/>"
+      + "<animateTransform attributeName='transform' type='translate' calcMode='discrete' "
+      + "values='-10 0;20 30' keyTimes='0;0.799999' dur='0.5s' fill='freeze'/>"
+      + "<path fill='#000000' d='m10 20'/></g>"
+}
+
+expect key_time(1, 1089) == "0.000917"
+
+test "a cutout that never changes is a still, and is cut off at the picture's edge" {
+  cutouts: List<Cutout> = [cutout_on([none]), cutout_on([Offset { x: 2, y: 3 }])]
+  expect encode(Picture { title: "", extent: Extent { width: 4, height: 3 }, cutouts }).lines()[2]
+    == "<svg x='0' y='0' width='4' height='3' viewBox='0 0 40 30'>"
+      + "<g display='inline' transform='translate(20 30)'><path fill='#000000' d='m10 20'/></g></svg>"
 }
