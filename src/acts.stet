@@ -57,19 +57,24 @@ fn waiting_face(time: F64) -> Expression {
   }
 }
 
-fn gathering(figure: Figure, time: F64) -> Pose {
-  // The last lake soaks away before the next one needs its place.
-  left = 1.0 - ease(7.0, 17.0, time)
+// The lake that was set down, as `gone` goes from 0 to 1.
+pub fn soaking(gone: F64) -> Lake? {
+  left = 1.0 - gone
   placement = Placement {
     at: luggage.at + point(0.0, 36.0 * (1.0 - left)),
     scale: luggage.scale * left,
   }
 
+  if left > 0.1 { Lake { placement } } else { none }
+}
+
+fn gathering(figure: Figure, time: F64) -> Pose {
   Pose {
     course: figure.resting().toward(figure.gathered(), steadily(0.0, pinch_time, time)),
     expression: waiting_face(time),
     doze: ramp(6.0, pinch_time, time),
-    lake: if left > 0.1 { Lake { placement } } else { none },
+    // The last lake soaks away before the next one needs its place.
+    lake: soaking(ease(7.0, 17.0, time)),
     pinch: ease(pinch_time - 4.0, pinch_time, time),
   }
 }
@@ -163,7 +168,11 @@ fn entering(figure: Figure, time: F64) -> Pose {
 pub fn Act.pose(self, figure: Figure, frame: Size) -> Pose {
   require frame <= @frames
 
-  time = F64(frame)
+  @pose_at(figure, F64(frame))
+}
+
+// The time may fall between frames, for an act that's played at another pace.
+pub fn Act.pose_at(self, figure: Figure, time: F64) -> Pose {
   match self {
     :wait => if time <= pinch_time { gathering(figure, time) } else { setting_down(figure, time) }
     :shuffle => shuffling(figure, time)

@@ -1,9 +1,15 @@
 import ./every_figure { every_figure }
 import ./geometry { Point }
+import ./parts { Part }
 import ./ribbon { Section }
 
 fn poses(figure: Figure, act: Act) -> List<Pose> {
   List.filled_by(act.frames, frame => act.pose(figure, frame))
+}
+
+fn poses_of_every_act_and_part(figure: Figure) -> List<List<Pose>> {
+  Act.all.map(act => poses(figure, act))
+    + Part.all.map(part => List.filled_by(part.frames, frame => part.pose(figure, frame)))
 }
 
 fn body_of(figure: Figure, pose: Pose) -> List<Section> {
@@ -17,7 +23,7 @@ fn gap(a: Section, b: Section) -> F64 {
 
 test "the river is one ribbon from tail to head, which never folds or crosses itself" {
   figure = each(every_figure())
-  for pose in poses(figure, each(Act.all)) {
+  for pose in each(poses_of_every_act_and_part(figure)) {
     body = body_of(figure, pose)
     expect (body[0].center - pose.course.tail()).length() < 1e-6
     expect (body[body.size - 1].center - pose.course.head()).length() < 1e-6
@@ -37,7 +43,7 @@ test "the river is one ribbon from tail to head, which never folds or crosses it
 test "a lake lies clear of its river" {
   figure = each(every_figure())
   oxbow = figure.oxbow().ribbon.sections
-  for pose in poses(figure, each(Act.all)) {
+  for pose in each(poses_of_every_act_and_part(figure)) {
     some(lake) = pose.lake else continue
     body = body_of(figure, pose)
     for section in oxbow {

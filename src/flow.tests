@@ -5,7 +5,8 @@ import ./drawing { Color, Drawing, Mark }
 import ./dyes { cream }
 import ./every_figure { every_figure }
 import ./figure { Figure }
-import ./geometry { Point }
+import ./geometry { Point, point }
+import ./parts { Part }
 import ./ribbon { Section }
 import ./river { River }
 import ./scenes
@@ -68,8 +69,8 @@ fn Strip.distance_to(self, at: Point, fits: fn(F64) -> Bool) -> F64? {
   if found.size == 1 { found[0] } else { none }
 }
 
-// Returns how far downstream each whole emblem is, by a point near the middle of the ribbon.
-fn Strip.emblems(self, emblem: Drawing) -> List<F64> {
+// Returns a point of each emblem that's near the middle of the ribbon.
+fn Strip.anchors(self, emblem: Drawing) -> List<Point> {
   marks = emblem.marks
   anchor = marks.find_min_by(mark => mark.points[0].y.abs()) else panic("the emblem is empty")
   var anchors = List<Point>()
@@ -79,7 +80,12 @@ fn Strip.emblems(self, emblem: Drawing) -> List<F64> {
     }
   }
 
-  anchors.filter_map(at => @distance_to(at, outside => outside < 0.0))
+  anchors
+}
+
+// Returns how far downstream each whole emblem is.
+fn Strip.emblems(self, emblem: Drawing) -> List<F64> {
+  @anchors(emblem).filter_map(at => @distance_to(at, outside => outside < 0.0))
 }
 
 // Returns how far downstream each streak of foam starts. The shallows are about three steps wide.
@@ -239,5 +245,39 @@ test "the pattern runs downstream for everyone in a queue, wherever their loop s
   picture = scenes.queue(names, 1)
   for place, name in names {
     _ = expect_flow(picture.panels[place].frames, River.named(name, 1), true)
+  }
+}
+
+// Returns a part's frames, and the one that follows them.
+fn frames_of(river: River, part: Part) -> List<Drawing> {
+  List.filled_by(part.frames + 1, frame => sprite.frame_of_part(river, part, frame))
+}
+
+test "the pattern runs downstream in every part of a procession, and the foam keeps pace" {
+  river = river_with(each(every_figure()))
+  seen = expect_flow(frames_of(river, each(Part.all)), river, false)
+  expect seen.all(sighting => sighting.passer is none)
+  expect_foam_keeps_pace(seen.map(sighting => sighting.body))
+}
+
+// On the page, a river's own speed adds to its current's.
+test "a river never travels so fast that its pattern seems to go backward" {
+  (river, part) =
+    (river_with(each(every_figure())), each(Part.shuffle, :pass, :enter, :enter_ahead))
+  bodies = frames_of(river, part).map(frame => strips_in(frame).last() else panic("no river"))
+  for frame in 0..32 {
+    (before, after) = (bodies[frame % part.frames], bodies[frame % part.frames + 1])
+    slid = point(F64(part.slide(frame + 1) - part.slide(frame)), 0.0)
+    (head, reach) = (before.sections[before.sections.size - 1].center, river.figure.period() / 2.0)
+    moved = after.anchors(river.emblem()).map(at => at + slid)
+    for at in before.anchors(river.emblem()) {
+      // These ones are tucked into the tail, or about to leave at the head.
+      if (at - before.sections[0].center).length() < 8.0 or (at - head).length() < reach {
+        continue
+      }
+
+      next = moved.min_by(next => (next - at).length()) else panic("the pattern vanished")
+      expect (next - at).length() < reach and next.x > at.x
+    }
   }
 }

@@ -1,13 +1,14 @@
 // Draws a river in each pose of an act.
 import ./acts { Act, Lake, Pose }
 import ./cloth { Cloth, Lay }
-import ./current { threads_per_repeat }
+import ./current { Drift, threads_per_repeat }
 import ./drawing { Drawing }
 import ./dyes { cream, indigo, mid_blue, pale_blue }
 import ./face
 import ./figure { Figure, cell, repeats_per_lake }
 import ./geometry { Placement, bow, point, polygon, swell, whole }
 import ./motifs { dot }
+import ./parts { Part }
 import ./ribbon { Ribbon }
 import ./river { River }
 import ./sea
@@ -25,10 +26,14 @@ fn threads_in(figure: Figure, pose: Pose) -> Int {
 
 // Returns a beat for each frame, and one for the frame after the last.
 fn beats(figure: Figure, act: Act) -> List<Beat> {
-  poses = List.filled_by(act.frames + 1, frame => act.pose(figure, frame))
+  beats_of(figure, List.filled_by(act.frames + 1, frame => act.pose(figure, frame)), act.drift)
+}
+
+// The cloth is back where it began by the last pose.
+fn beats_of(figure: Figure, poses: [Pose], drift: Drift) -> List<Beat> {
   lengths = poses.map(pose => threads_in(figure, pose))
-  growths = List.filled_by(act.frames, frame => i32(lengths[frame + 1] - lengths[frame]))
-  flow = current.flow(growths, act.drift)
+  growths = List.filled_by(poses.size - 1, frame => i32(lengths[frame + 1] - lengths[frame]))
+  flow = current.flow(growths, drift)
   List.filled_by(poses.size, frame => {
     Beat { frame, pose: poses[frame], flowed: F64(flow[frame]) / F64(threads_per_repeat) }
   })
@@ -131,4 +136,9 @@ fn draw(river: River, cloth: Cloth, beat: Beat) -> Drawing {
 pub fn frames(river: River, act: Act) -> List<Drawing> uses nothing {
   cloth = river.cloth()
   beats(river.figure, act)[..act.frames].map(beat => draw(river, cloth, beat))
+}
+
+pub fn frame_of_part(river: River, part: Part, frame: Size) -> Drawing uses nothing {
+  poses = List.filled_by(part.frames + 1, index => part.pose(river.figure, index))
+  draw(river, river.cloth(), beats_of(river.figure, poses, parts.drift)[frame])
 }

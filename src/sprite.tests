@@ -171,3 +171,23 @@ test "the river that's nodded ahead comes from behind, and leaves in front" {
   expect places.is_sorted() and places[0] < 30.0 and places[places.size - 1] > 500.0
   expect river.stranger().palette.ground != river.palette.ground
 }
+
+fn looks_the_same(a: Drawing, b: Drawing) -> Bool {
+  a.marks.size == b.marks.size and every at in 0..a.marks.size { is_near(a.marks[at], b.marks[at]) }
+}
+
+test "each part of a procession ends on the frame that the next one starts from" {
+  river = river_with(each(every_figure()))
+  rest = frames(river, :wait)[0]
+  for part in [Part.wait, :shuffle, :nod, :pass, :enter] {
+    expect looks_the_same(frame_of_part(river, part, 0), rest)
+    if part is :enter { continue }
+    next = if part is :pass { frame_of_part(river, :enter_ahead, 0) } else { rest }
+    expect looks_the_same(frame_of_part(river, part, part.frames), next)
+  }
+}
+
+test "a river in a procession waits as it does in its sheet" {
+  river = River.named("Kofi", 0)
+  expect List.filled_by(32, frame => frame_of_part(river, :wait, frame)) == frames(river, :wait)
+}
