@@ -1,6 +1,7 @@
 // What a river does for one step of a procession. Places are in pixels of the cell where it stood
 // when the part began, so unlike an act, a part may leave its cell.
 import ./acts { Act, Pose, soaking }
+import ./bay
 import ./face { Expression }
 import ./figure { Figure, cell }
 import ./geometry { Point, ease, point, swell, whole }
@@ -25,9 +26,6 @@ pub const drift = Act.wait.drift
 
 // The land between the front place and the sea, where a river that has come past pauses.
 pub const beach_width = 168
-
-// How far into the sea a river has to be for the waves to cover it.
-pub const covered_from = 108
 
 // How far a passing river goes, to end up beside the front one and well ahead of it.
 const passing = point(F64(cell.width) + 144.0, -180.0)
@@ -77,7 +75,7 @@ fn passing_by(figure: Figure, time: F64) -> Pose {
 // after its head, and is under the waves by the step's last frame.
 fn going_in(figure: Figure, start: Point, land: Size, time: F64) -> Pose {
   (run_up, lag) = (6.0, 3.0)
-  speed = (F64(land + covered_from) - start.x) / traveled(run_up, step_time - 1.0 - lag)
+  speed = (F64(land + bay.covers_from) - start.x) / traveled(run_up, step_time - 1.0 - lag)
 
   // The act is hurried, so that the eyes are shut before the head is wet.
   stretching = Act.enter.pose_at(figure, 1.5 * time)

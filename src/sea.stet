@@ -107,7 +107,18 @@ fn tile_drawing(guests: [River], seed: Int) -> Drawing {
   sea
 }
 
-const shore_wave_width = 72
+pub const shore_wave_width = 72
+
+// A shore's waves roll to the left.
+const shore_angle = -pi / 2.0
+
+// Draws one wave of a shore round the origin. It's plain if there's no guest.
+pub fn shore_wave(guest: River?) -> Drawing {
+  unit = guest.map(river => guest_wave(river, shore_angle)) else plain_wave()
+  var wave = Drawing {}
+  wave.place(unit, Placement { at: middle, scale: F64(shore_wave_width) / 2.0, angle: shore_angle })
+  wave
+}
 
 // Draws the same waves as a sea that fills `extent` to the right of `edge`, with its waves rolling
 // toward the rivers. A wave only carries a motif if `is_dyed` says so of its center.
@@ -115,7 +126,7 @@ pub fn shore(guests: [River], extent: Extent, edge: F64, is_dyed: fn(Point) -> B
   // One row has a whole wave for each guest, so nobody's seat is cut off.
   proved require 0 < guests.size <= extent.height / shore_wave_width
 
-  (radius, angle) = (F64(shore_wave_width) / 2.0, -pi / 2.0)
+  (radius, angle) = (F64(shore_wave_width) / 2.0, shore_angle)
   plain = plain_wave()
   var sea = Drawing {}
   for rank in 0..=whole((F64(extent.width) - edge) / radius) {

@@ -61,17 +61,34 @@ fn is_crackle(mark: Mark) -> Bool {
   mark.color.opacity < 1.0 and mark.style is :line(width) and width < 1.0
 }
 
-// Returns the names whose motif is nowhere whole, upright, uncovered and in their own dyes.
-pub fn missing_from(sea: Drawing, extent: Extent, names: [Text], seed: Int) -> List<Text> {
+// Returns where a river's motif is drawn upright, whether or not it can be seen.
+pub fn copies_in(marks: [Mark], guest: River) -> List<Placement> {
+  emblem = guest.emblem()
+  var copies = List<Placement>()
+  for start in 0..=marks.size - emblem.marks.size {
+    if copy_at_start(marks[start..], emblem) is some(placement) { copies.push(placement) }
+  }
+
+  copies
+}
+
+// Returns how often each name's motif is whole, upright, uncovered and in its own dyes.
+pub fn counts_in(sea: Drawing, extent: Extent, names: [Text], seed: Int) -> List<Int> {
   marks = sea.marks.filter(mark => not is_crackle(mark))
   canvas = ppm.paint(Drawing { marks }, extent, cotton)
-  names.filter(name => {
+  names.map(name => {
     guest = River.named(name, seed)
-    emblem = guest.emblem()
-    not any start in 0..=marks.size - emblem.marks.size {
-      copy_at_start(marks[start..], emblem) is some(placement)
-        and placement.scale >= smallest_motif
-        and is_in_plain_view(canvas, guest, placement)
-    }
+    copies_in(marks, guest).count(placement => {
+      placement.scale >= smallest_motif and is_in_plain_view(canvas, guest, placement)
+    })
   })
+}
+
+pub fn missing_from(sea: Drawing, extent: Extent, names: [Text], seed: Int) -> List<Text> {
+  var missing = List<Text>()
+  for index, count in counts_in(sea, extent, names, seed) {
+    if count == 0 { missing.push(names[index]) }
+  }
+
+  missing
 }

@@ -15,6 +15,12 @@ pub fn Seating.new(guests: Size) -> Seating {
   Seating { guests, columns: max(usual_columns, (guests - 1).isqrt() + 1) }
 }
 
+pub fn Seating.with_columns(guests: Size, columns: Size) -> Seating {
+  require guests > 0 and columns * columns >= guests
+
+  Seating { guests, columns }
+}
+
 // The column and the row may be outside the tile, since waves hang over its edges.
 pub fn Seating.guest_at(self, column: Int, row: Int) -> Size {
   claim result < @guests
