@@ -39,15 +39,15 @@ fn traveled(run_up: F64, time: F64) -> F64 {
 
 // Goes from 0 to 1 in a step, steadily but for its ends. With the quick middle that `ease` has, the
 // pattern would move so far in a frame that it seemed to go backward.
-fn stroll(run_up: F64, time: F64) -> F64 {
-  slows_at = step_time - run_up
-  (traveled(run_up, time) - traveled(run_up, time - slows_at)) / slows_at
+fn stroll(run_up: F64, run_down: F64, time: F64) -> F64 {
+  gone = traveled(run_up, time) - traveled(run_down, time - (step_time - run_down))
+  gone / (step_time - (run_up + run_down) / 2.0)
 }
 
 // How far forward a part's drawings are put in this frame of the step. A shuffle is drawn on the
 // spot, and has to slide faster than its ends and its lake ever slip back in their cell.
 pub fn Part.slide(self, frame: Size) -> Int {
-  if self is :shuffle { whole(F64(cell.width) * stroll(3.0, F64(frame)) + 0.5) } else { 0 }
+  if self is :shuffle { whole(F64(cell.width) * stroll(3.0, 3.0, F64(frame)) + 0.5) } else { 0 }
 }
 
 // The ground stays still here, so there's no grass to slide back. The body bunches up less than on
@@ -63,8 +63,8 @@ fn passing_by(figure: Figure, time: F64) -> Pose {
   course = pose.course.moved((apex, along) => {
     // It only hurries the part of the climb that takes it clear of the front river.
     late = time - 2.0 * (1.0 - along)
-    climbed = 0.55 * ease(0.0, 11.0, late) + 0.45 * ease(7.0, 29.0, late)
-    apex + passing * point(stroll(6.0, time), climbed)
+    climbed = 0.55 * ease(0.0, 10.0, late) + 0.45 * ease(7.0, 29.0, late)
+    apex + passing * point(stroll(12.0, 3.0, time), climbed)
   })
 
   smile = pose.expression.smile + 0.6 * swell(0.0, step_time, time)
