@@ -5,11 +5,13 @@ import unicode
 import ./acts { Act }
 import ./drawing { Picture }
 import ./ppm
+import ./procession
 import ./river
 import ./scenes
 import ./sea
 import ./sheet
 import ./svg
+import ./timetable { Timetable, most_guests }
 
 // At four bytes each, this many still fit in a file's name.
 const most_chars_in_file_name = 50
@@ -24,17 +26,26 @@ data Options {
 } where command is not :all(_) or out is not none, "all needs a folder, as in --out family"
 
 type Command =
-  | all(names: Names)       // save each sheet, the sea and the queue in the folder --out
-  | sheet(name: Name)       // draw a river's animation sheet
-  | sea(names: Names)       // draw the sea tile that these names share
-  | queue(names: Names)     // draw them all waiting by the sea, which moves in SVG
+  | all(names: Names)  // save each sheet, the sea and the queue in the folder --out
+  | sheet(name: Name)  // draw a river's animation sheet
+  | sea(names: Names)  // draw the sea tile that these names share
+  | queue(names: Names)  // draw them all waiting by the sea, which moves in SVG
   | play(name: Name, Play)  // animate one river, in SVG
+  | procession(names: Names, Procession)  // show them going into the sea one by one, in SVG
 
 data Play {
   act: Act?,  // loop this act, instead of the whole story
 }
 
 Play is cli.Cli { act as "--act" }
+
+data Procession {
+  ahead: List<Name>,  // nod this name ahead once it's in second place; may be repeated
+  frame: Text?,       // draw just this frame, counting from 0
+  timetable: Bool,    // print each step's first frame, instead of a picture
+}
+
+Procession is cli.Cli { ahead as "--ahead NAME", frame as "--frame N" }
 
 type Format = svg | ppm
 type Name = Text where not river.key(it).is_empty(), "can't be blank"
@@ -105,6 +116,24 @@ fn save_all(folder: Path, names: Names, seed: Int, format: Format) {
   io.save("{folder}/queue.{format.name}", encode(scenes.queue(names, seed), format))
 }
 
+fn plan_procession(names: Names, ahead: [Name]) -> Timetable {
+  Timetable(names, ahead) catch refusal {
+    fail cli.invalid("rivers", match refusal {
+      :too_many => "a procession has at most {most_guests} different names"
+      :not_in_queue(name) => "--ahead {name} isn't in the queue"
+      :already_first(name) => "--ahead {name} is already first in the queue"
+    })
+  }
+}
+
+// --frame is read here, so that even a number too large for an Int is told the last frame.
+fn choose_frame(asked: Text?, last: Size, format: Format) -> Size? {
+  // A PPM is only the first frame, so the rest aren't drawn.
+  text = asked else return if format is :ppm { 0 } else { none }
+  if text.to_int() is some(frame) and 0 <= frame <= last { return frame }
+  fail cli.invalid("rivers", "--frame has to be a number from 0 to {last}")
+}
+
 // Whether someone who reads this lowercase file name would be surprised to find `format` in it.
 spec fn misleads(file: Str, format: Format) -> Bool {
   file.ends_with(if format is :ppm { ".svg" } else { ".ppm" })
@@ -132,6 +161,19 @@ fn run(options: Options) {
     :sea(names) => sea.tile(names, seed)
     :queue(names) => scenes.queue(names, seed)
     :play(name, play) => scenes.play(name, seed, play.act)
+    :procession(names, asked) => {
+      plan = plan_procession(names, asked.ahead)
+      if asked.timetable {
+        if asked.frame is not none or options.format is not none or out is not none {
+          fail cli.invalid("rivers", "--timetable can't go with --frame, --format or --out")
+        }
+
+        io.write_stdout(plan.text())
+        return
+      }
+
+      procession.picture(plan, seed, choose_frame(asked.frame, plan.last_frame(), format))
+    }
   }
 
   io.save_or_print(out, add => add(encode(picture, format)))

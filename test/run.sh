@@ -39,6 +39,13 @@ expect_ppm crowd.ppm 512 512
 "$PROGRAM" queue $(seq 40) --format ppm > crowd.ppm
 expect_ppm crowd.ppm 1752 2880
 
+# The longest procession keeps within 8 MB a name, and its last frame can be kept.
+ahead=$(seq -f '--ahead %g' 2 12)
+"$PROGRAM" procession $(seq 12) $ahead --out procession.svg
+test "$(wc -c < procession.svg)" -le 96000000
+"$PROGRAM" procession $(seq 12) $ahead --frame 1088 --out card.ppm
+expect_ppm card.ppm 2172 432
+
 # A picture that's lost to a full disk is a failure.
 status=0
 "$PROGRAM" sea Ama > /dev/full 2> error || status=$?
