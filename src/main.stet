@@ -1,6 +1,7 @@
 // The command line. Only this module uses ports.
 import cli
 import io
+import system
 import unicode
 import ./acts { Act }
 import ./drawing { Picture }
@@ -40,7 +41,7 @@ data Play {
 Play is cli.Cli { act as "--act" }
 
 data Procession {
-  ahead: List<Name>,  // nod this name ahead once it's in second place; may be repeated
+  ahead: List<Name>,  // nod this name ahead once it's in second place
   frame: Text?,       // draw just this frame, counting from 0
   timetable: Bool,    // print each step's first frame, instead of a picture
 }
@@ -168,7 +169,8 @@ fn run(options: Options) {
           fail cli.invalid("rivers", "--timetable can't go with --frame, --format or --out")
         }
 
-        io.write_stdout(plan.text())
+        // A name that isn't UTF-8 is printed as it was given too.
+        io.write_stdout(system.raw_name_bytes(plan.text()))
         return
       }
 

@@ -46,6 +46,10 @@ test "$(wc -c < procession.svg)" -le 96000000
 "$PROGRAM" procession $(seq 12) $ahead --frame 1088 --out card.ppm
 expect_ppm card.ppm 2172 432
 
+# A timetable spells a name as it was given, even in Latin-1.
+"$PROGRAM" procession "$(printf 'Zo\353')" --timetable > timetable
+printf '0 everyone waits\n32 Zo\353 enters\n64 the end\n' | cmp - timetable
+
 # A picture that's lost to a full disk is a failure.
 status=0
 "$PROGRAM" sea Ama > /dev/full 2> error || status=$?
