@@ -52,20 +52,15 @@ fn timed_frame(frames: [Drawing], index: Size) -> Text {
     """
 }
 
-// Cuts off whatever the contents put outside this rectangle.
-fn window(left: Size, top: Size, extent: Extent, contents: Str) -> Text {
-  (width, height) = (extent.width, extent.height)
-  view = "0 0 {width * units_per_pixel} {height * units_per_pixel}"
-  "<svg x='{left}' y='{top}' width='{width}' height='{height}' viewBox='{view}'>{contents}</svg>\n"
-}
-
 fn panel_element(panel: Panel) -> Text {
   contents = match panel.frames {
     [still] => paths(still)
     else => List.filled_by(panel.frames.size, index => timed_frame(panel.frames, index)).join("")
   }
 
-  window(panel.left, panel.top, panel.extent, contents)
+  (width, height) = (panel.extent.width, panel.extent.height)
+  view = "0 0 {width * units_per_pixel} {height * units_per_pixel}"
+  "<svg x='{panel.left}' y='{panel.top}' width='{width}' height='{height}' viewBox='{view}'>{contents}</svg>\n"
 }
 
 // Returns when a frame starts, as a share of the whole. It's a millionth early, so that rounding
@@ -103,6 +98,17 @@ fn cutout_element(cutout: Cutout) -> Text {
   "<g display='{displays[0]}' transform='translate({shifts[0]})'>{timing}{paths(cutout.drawing)}</g>"
 }
 
+// These are cut off by a clip, because an inner <svg> has its own clock, which would run on when
+// someone paused the picture or sought to a frame.
+fn cutouts_element(cutouts: [Cutout], extent: Extent) -> Text {
+  if cutouts.is_empty() { return "" }
+  (width, height) = (extent.width * units_per_pixel, extent.height * units_per_pixel)
+  (id, scale) = ("edge-{width}-{height}", 1.0 / F64(units_per_pixel))
+  clip = "<clipPath id='{id}'><rect width='{width}' height='{height}'/></clipPath>"
+  contents = cutouts.map(cutout => cutout_element(cutout)).join("")
+  "{clip}<g transform='scale({scale})' clip-path='url(#{id})'>{contents}</g>\n"
+}
+
 // A title holds names, whose invisible marks mustn't change the file. XML has no way to write most
 // control characters, or the two non-characters here.
 fn title_element(title: Str) -> Html {
@@ -122,16 +128,11 @@ pub fn encode(picture: Picture) -> Text uses nothing {
     none => ""
   }
 
-  var layers = picture.panels.map(panel => panel_element(panel))
-  if not picture.cutouts.is_empty() {
-    cutouts = picture.cutouts.map(cutout => cutout_element(cutout)).join("")
-    layers.push(window(0, 0, picture.extent, cutouts))
-  }
-
+  panels = picture.panels.map(panel => panel_element(panel)).join("")
   """
     <svg xmlns='http://www.w3.org/2000/svg' width='{width}' height='{height}' viewBox='0 0 {width} {height}' fill='none' stroke-linecap='round' stroke-linejoin='round'>
     {title_element(picture.title).text()}
-    {backdrop}{layers.join("")}</svg>
+    {backdrop}{panels}{cutouts_element(picture.cutouts, picture.extent)}</svg>
 
     """
 }

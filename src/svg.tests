@@ -79,6 +79,7 @@ expect key_time(1, 1089) == "0.000917"
 test "a cutout that never changes is a still, and is cut off at the picture's edge" {
   cutouts: List<Cutout> = [cutout_on([none]), cutout_on([Offset { x: 2, y: 3 }])]
   expect encode(Picture { title: "", extent: Extent { width: 4, height: 3 }, cutouts }).lines()[2]
-    == "<svg x='0' y='0' width='4' height='3' viewBox='0 0 40 30'>"
-      + "<g display='inline' transform='translate(20 30)'><path fill='#000000' d='m10 20'/></g></svg>"
+    == "<clipPath id='edge-40-30'><rect width='40' height='30'/></clipPath>"
+      + "<g transform='scale(0.1)' clip-path='url(#edge-40-30)'>"
+      + "<g display='inline' transform='translate(20 30)'><path fill='#000000' d='m10 20'/></g></g>"
 }
