@@ -26,6 +26,11 @@ pub fn plan(goes_ahead: [Bool]) -> List<Step> {
   var queue: List<Size> = List.filled_by(goes_ahead.size, guest => guest)
   var steps: List<Step> = [Step { action: :wait, queue }]
   while not queue.is_empty() {
+    // Each guest has either gone in or is still in the queue.
+    invariant every guest in 0..goes_ahead.size {
+      steps.count(step => step.enters(guest)) + queue.count(other => other == guest) == 1
+    }
+
     place = if queue.size > 1 and goes_ahead[queue[1]] { 1 } else { 0 }
     if place == 1 { steps.push(Step { action: :nod, queue }) }
     steps.push(Step { action: :enter(place), queue })
