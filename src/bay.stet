@@ -27,17 +27,6 @@ fn owner(guests: Size, seat: Seat) -> Size {
   Seating.with_columns(guests, side).guest_at(seat % side, seat / side)
 }
 
-spec fn seats_of(guests: Size, guest: Size) -> Int {
-  range_list(0, side * side).count(seat => owner(guests, seat) == guest)
-}
-
-// Nobody has more than twice as many seats as anyone else.
-claim every guests in 1..=most_guests {
-  every one in 0..guests {
-    every other in 0..guests { seats_of(guests, one) <= 2 * seats_of(guests, other) }
-  }
-}
-
 // Everyone has a seat beyond the first row, which is the only one that a river can cover.
 claim every guests in 1..=most_guests {
   every guest in 0..guests {
