@@ -13,10 +13,11 @@ Build it with `stet release -o out/rivers`. Then:
     out/rivers queue Ama Kofi Esi > queue.svg     # all of them, waiting by the sea
     out/rivers play Ama --seed 7 > story.svg      # one river's whole story
     out/rivers play Ama --act nod > nod.svg       # or one act of it
+    out/rivers procession Ama Kofi Esi > in.svg   # all of them, going in one by one
 
-Open a queue or a story in a browser to see it move. `--seed` gives every name another river.
-Pictures are SVG, or PPM with `--format ppm`. Sprites have a transparent background in SVG. A PPM
-has a plain cotton one (#f4e9d0).
+Open a queue, a story or a procession in a browser to see it move. `--seed` gives every name
+another river. Pictures are SVG, or PPM with `--format ppm`. Sprites have a transparent background
+in SVG. A PPM has a plain cotton one (#f4e9d0).
 
 If `--out` is a file that ends in `.svg` or `.ppm`, that chooses the format, and `--format` can't
 name the other one. `.png`, `.jpg`, `.jpeg` and `.gif` are refused. Only the name that's given to
@@ -39,6 +40,34 @@ starts from the same frame, so any act can follow one that loops.
 
 A sheet is about 4 MB as SVG. A queue takes about 1.5 MB of file and 7 MB of memory for each name.
 
+## The procession
+
+`procession` shows up to 12 different names going into the sea, the first name first. It plays once,
+at 10 frames a second, and stays on a last frame that has only the family's sea. Each step lasts 32
+frames. Up to four places are in view, and the rest of the queue comes in from the left.
+
+- `--ahead NAME` has the front river nod that one ahead, once it's in second place. It may be given
+  several times, for anyone but the first.
+- `--frame N` draws one frame as a still, counting from 0.
+- `--timetable` prints each step's first frame instead of a picture, and can't go with `--frame`,
+  `--format` or `--out`.
+
+For example:
+
+    $ out/rivers procession Ama Kofi Esi --ahead Esi --timetable
+    0 everyone waits
+    32 Ama enters
+    64 the queue moves up
+    96 Kofi nods Esi ahead
+    128 Esi enters
+    160 Kofi enters
+    192 the end
+    $ out/rivers procession Ama Kofi Esi --ahead Esi --frame 192 --out card.ppm
+
+The picture is 432 pixels high, and from 1020 wide for one name to 2172 for four or more. The SVG
+takes about 4.5 MB of file and 25 MB of memory for each name, and a browser may need a quarter of a
+minute to open the largest.
+
 ## Limits
 
 - The rivers are silent.
@@ -50,7 +79,8 @@ A sheet is about 4 MB as SVG. A queue takes about 1.5 MB of file and 7 MB of mem
 - The tile is always 512 pixels square, so its motifs shrink as names are added. Past 256 names
   they're under 16 pixels across.
 - The river that's nodded ahead in a sheet or a story is a stranger, and none of the names given.
-- A moving picture as PPM is only its first frame, which for `play` is the same in every act.
+- A moving picture as PPM is only its first frame, which for `play` is the same in every act. Only a
+  procession has `--frame`.
 
 ## What's proved, and what's tested
 
@@ -75,6 +105,11 @@ Proved, for every call that returns:
 - Each row of a shore's seating plan seats every guest, and every shore that's drawn is long enough
   for that many waves. Drawing the waves from either plan, so that they show, is only tested.
 - Every act fills whole rows of the sheet.
+- A procession's plan has exactly one step in which each guest enters. The order of the steps, and
+  turning names into guests, are only tested.
+- In the plan for a procession's sea, everyone has a wave beyond the first row, and the frame that's
+  chosen to dye a wave is inside its guest's entering step, after that step's first. Drawing the
+  waves by that plan is only tested.
 - A command that saves one picture never picks PPM for an `--out` that ends in `.svg`, or SVG for
   `.ppm`, or either for `.png`, `.jpg`, `.jpeg` or `.gif`. That the file then holds the format that
   was picked, that other endings are accepted and that `all`'s files match theirs are only tested.
@@ -93,6 +128,13 @@ Tested, in every frame of all 18 body shapes that a name can give:
 - The frame after a loop's last is its first, and the picture changes no more at that step than it
   does on average. No bend jumps except the one that's cut off. Nor does the lake, which only comes
   from that bend and only goes once it has soaked away.
+- In a procession too, the pattern runs downstream on one ribbon that lies clear of its lake. A
+  river that shuffles, nods, passes or enters never jumps or moves backward, and each step ends on
+  the frame that the next starts from. Its eyes are shut before it's in the sea, and the lake that
+  it leaves has soaked away by that step's end. No two rivers touch, whatever their shapes.
+
+Tested for every procession, of 1 to 12 names with any of them nodded ahead:
+- The timetable matches a plain model of the steps.
 
 Tested on examples:
 - Rivers that people have don't change. src/known_rivers.tests records the choices for 3,000 names,
@@ -105,5 +147,12 @@ Tested on examples:
 - Everyone's own motif is whole, upright and uncovered in a tile of up to 256 names, in a queue's
   sea for up to 100, and in the sea that a river has just entered. In a fuller tile each still has a
   seat, but a motif is under 16 pixels across, and for thousands it's too small to make out.
+- In every frame of processions of 1, 3 and 12 names, each river is in one place, goes only forward
+  and leaves only under the waves, and the sea has everyone who has gone in and nobody who isn't yet
+  in the water. That those motifs are uncovered is checked in some frames, and so is that a still
+  is the moving picture's frame.
+- In the last frame, for each number of names, all 36 dyed waves are whole, and nobody has more than
+  twice as many as anyone else.
+- A procession's SVG is under 8 MB a name, in the busiest cloth.
 
 Pixels are checked as the PPM painter paints them. No test opens an SVG in a browser.
