@@ -1,7 +1,10 @@
 # Notes
 
 ## Open questions
-None.
+- Should a procession's last frame be closer on the sea? It keeps the other frames' view, so its left
+  side is bare cotton, where the queue stood.
+- Should a timetable escape a line break inside a name? It spells the name as given, so that step
+  takes two lines.
 
 ## Rules that must always hold
 1. The same name and seed always give the same river, whoever else is in the queue.
@@ -27,6 +30,7 @@ None.
   A blank name is refused. The seed is 0 unless another is given.
 - The rivers are silent, so there's no WAV.
 - Two names may share a motif and its dyes, as Eve and Ian do. Another seed is the remedy.
+  Rule 1 keeps them alike in a procession too, so there one's waves can be taken for the other's.
 - A waiting loop's old lake soaks away while the next bend deepens. The loop needn't ease to a rest.
 - The river that's nodded ahead in a sheet or a story is a stranger, whose motif is in no sea.
 - The sea in a river's sheet carries only its own motif.
