@@ -1,17 +1,16 @@
 # Notes
 
 ## Open questions
-- Should a procession's last frame be closer on the sea? It keeps the other frames' view, so its left
-  side is bare cotton, where the queue stood.
-- Should a timetable escape a line break inside a name? It spells the name as given, so that step
-  takes two lines.
+- May a small tile with many names have a few more waves than a larger one? It needs a wave for each
+  name (rule 6), in whole rows. 17 names get 4 by 5 at 256x256, and 3 by 6 at 256x520. Using the
+  fewest waves would never do that, but would squash some to a quarter of their width or height.
 
 ## Rules that must always hold
 1. The same name and seed always give the same river, whoever else is in the queue.
 2. The pattern always flows downstream, and follows every bend.
 3. A river is one unbroken ribbon, apart from its lakes.
 4. A waiting loop never jumps, even where it starts again.
-5. Sea tiles join without a seam, both across and down.
+5. Sea tiles of any one size join without a seam, both across and down.
 6. Nobody who has gone in is missing from the sea.
 7. A name without the invisible characters below keeps exactly the river that it has always had, and
    adding them to a name never changes any picture.
@@ -20,6 +19,9 @@
    gone in, with a motif that's whole and uncovered, and nobody who hasn't begun to.
 10. In a procession, no river jumps, moves backward, vanishes on land or hides another, even where
     one step meets the next. Rules 1 to 3 hold there too.
+11. A sea tile has exactly the size that was asked for.
+12. Without `--size`, or with `--size 512x512`, every picture is byte for byte what it was before
+    there was a `--size`.
 
 ## Other rules
 - A name is treated as if these weren't in it: U+00AD, U+061C, U+200B, U+200E, U+200F, U+202A to
@@ -34,7 +36,14 @@
 - A waiting loop's old lake soaks away while the next bend deepens. The loop needn't ease to a rest.
 - The river that's nodded ahead in a sheet or a story is a stranger, whose motif is in no sea.
 - The sea in a river's sheet carries only its own motif.
-- The sea tile is 512 pixels square, however many names it has.
+- The sea tile is 512 pixels square, however many names it has, unless `sea` is given `--size WxH`.
+  W and H are from 256 to 4096, in ASCII digits, which may start with zeros, joined by a small x.
+  Any other value is refused with both limits. No other command takes `--size`.
+- A tile is filled from edge to edge by a whole number of waves each way, so they may be oval. They
+  are the fewest that are no wider or taller than in the same names' 512 tile. If that would leave
+  someone out, there are more, with their shorter side as long as it can be, and then their longer.
+- A motif is upright and never stretched, so it's sized by its wave's shorter side. A tile's crackle
+  is as fine and as dense at any size.
 - The sea tile doesn't depend on the order of the names, and a repeated name counts once.
 - A moving picture as PPM is its first frame.
 - `play` repeats whatever it shows, so a story or the enter act cuts back to the start at its end.
@@ -43,10 +52,10 @@
   tile's arrangement, so each of its rows takes everyone in turn.
 - The foam in the shallows keeps pace with the pattern, and the spring's ripples spread outward.
 - A lake's pattern keeps flowing. The lake stays on the shore when its river goes into the sea.
-- A procession plays once, on cotton, and stays on its last frame, which has no river or lake. It has
-  one lane, with the first name nearest the sea and up to four places in view. A repeated name counts
-  once, at its first place, and more than 12 different names are refused. Its SVG takes at most 8 MB
-  for each name.
+- A procession plays once, on cotton, and stays on its last frame, which has no river or lake, and
+  keeps the others' view. It has one lane, with the first name nearest the sea and up to four places
+  in view. A repeated name counts once, at its first place, and more than 12 different names are
+  refused. Its SVG takes at most 8 MB for each name.
 - A procession's steps last 32 frames, and a river with nothing else to do waits. First everyone
   waits. Then, until nobody is left: the front river nods the second ahead, if `--ahead` named it;
   that one, or else the front river, enters; and anyone behind the gap moves up with their lake.
@@ -58,6 +67,8 @@
   a `--frame` that it doesn't have, and gives its last. It refuses `--timetable` with `--frame`,
   `--format` or `--out`. `--frame` draws exactly what the moving picture shows.
 - A timetable spells a name as the queue first gives it, without end spaces or ignored characters.
+  Each of U+000A to U+000D, U+0085, U+2028 and U+2029 inside it is printed as one space, so a step
+  takes one line. That changes neither its river nor which names are the same.
 - For a command that saves one picture, `--out` ending in `.svg` or `.ppm`, in any case, chooses that
   format, and a `--format` that names the other is refused. `.png`, `.jpg`, `.jpeg` and `.gif` are
   always refused. A refusal creates or changes no file. The ending of `all`'s folder means nothing.
