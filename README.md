@@ -50,7 +50,7 @@ frames. Up to four places are in view, and the rest of the queue comes in from t
   several times, for anyone but the first.
 - `--frame N` draws one frame as a still, counting from 0.
 - `--timetable` prints each step's first frame instead of a picture, and can't go with `--frame`,
-  `--format` or `--out`.
+  `--format` or `--out`. A line break inside a name is printed as a space.
 
 For example:
 

@@ -270,6 +270,11 @@ test "a procession's timetable is printed instead of its picture" with scenarios
         "0 everyone waits\n32 Nana Akua nods Zoë ahead\n64 Zoë enters\n96 the queue moves up\n"
           + "128 Nana Akua enters\n160 the queue moves up\n192 Kofi enters\n224 the end\n",
       ),
+      (
+        "'Nana\nAkua' 'Kofi\u{2028}Mensah\n' --ahead 'kofi\u{2028}mensah'",
+        "0 everyone waits\n32 Nana Akua nods Kofi Mensah ahead\n64 Kofi Mensah enters\n"
+          + "96 Nana Akua enters\n128 the end\n",
+      ),
     )
 
     expect run_command("procession {words} --timetable") == CommandResult { stdout }

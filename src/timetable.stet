@@ -79,8 +79,20 @@ fn Timetable.caption(self, step: Step) -> Text {
   }
 }
 
+fn is_line_break(char: Char) -> Bool {
+  char is '\u{a}'..='\u{d}' | '\u{85}' | '\u{2028}' | '\u{2029}'
+}
+
+// Only what's printed loses its line breaks, since a river is made from the name that has them.
+fn on_one_line(caption: Str) -> Text {
+  Text.from_chars(caption.char_list().map(char => if is_line_break(char) { ' ' } else { char }))
+}
+
 pub fn Timetable.text(self) -> Text {
   var text = ""
-  for index, step in @steps { text.add("{index * frames_per_step} {@caption(step)}\n") }
+  for index, step in @steps {
+    text.add("{index * frames_per_step} {on_one_line(@caption(step))}\n")
+  }
+
   text + "{@last_frame()} the end\n"
 }

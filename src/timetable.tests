@@ -67,6 +67,23 @@ test "a name counts once, and is spelled as it's first given" {
   expect Timetable(names, [" ZOE\u{308}", with_every_mark("zoë")]) == Timetable(names, ["Zoë"])
 }
 
+const line_breaks: List<Char> = "\u{a}\u{b}\u{c}\u{d}\u{85}\u{2028}\u{2029}".char_list()
+
+test "a line break inside a name is printed as one space, and stays in the name" {
+  mark = each(line_breaks)
+  timetable = Timetable(["{mark}A{mark}b{mark}", "C\r\n{mark}d"], ["c\r\n{mark}d"])
+  expect timetable.names == ["A{mark}b", "C\r\n{mark}d"]
+  expect timetable.text()
+    == "0 everyone waits\n32 A b nods C   d ahead\n64 C   d enters\n96 A b enters\n128 the end\n"
+}
+
+test "every other character is printed as it is" {
+  for code in 0..=0x10ffff {
+    char = Char.of(u32(code)) else continue
+    if not line_breaks.has(char) { expect on_one_line("{char}") == "{char}" }
+  }
+}
+
 test "the limit is on different names" {
   expect Timetable(names_of(12) + names_of(12), []).names == names_of(12)
   expect Timetable(names_of(13), []) fails :too_many
