@@ -6,9 +6,13 @@ import ./drawing { Extent, Panel, Picture }
 import ./face { Crown, Habit }
 import ./geometry { Placement, point }
 import ./motifs { Motif }
+import ./procession
 import ./river { River }
+import ./scenes
+import ./sea
 import ./sheet
 import ./svg
+import ./timetable { Timetable }
 import ./cloth
 import ./figure
 
@@ -89,4 +93,29 @@ test motif_fingerprint {
   :swallow => "7a8ddefc87430cac"
   :lozenge => "f895426dc978b9d7"
   :wheel   => "09457ba0459ca745"
+}
+
+fn guests(count: Size) -> List<Text> { List.filled_by(count, index => "guest{index}") }
+
+fn tile_fingerprint(count: Size) -> Text { fingerprint(svg.encode(sea.tile(guests(count), count))) }
+
+test tile_fingerprint {
+  1   => "bff9219f8aebb8a8"
+  2   => "7c67cb4d2be24f12"
+  3   => "cfc8ab6b5ce7fa66"
+  4   => "db2295af43d1da4f"
+  5   => "539411c049530d83"
+  6   => "bfaabf08d98f41e2"
+  7   => "77f89d6b90ef832a"
+  16  => "8c239a9f27f4b3ec"
+  17  => "7d1d978f4f9a23ab"
+  40  => "7f03750662d4e5bc"
+  101 => "f5a6982a1d1663b5"
+}
+
+// They share their waves and their seating with the tile.
+test "the seas of a known queue and a known procession are the same, byte for byte" {
+  expect fingerprint(svg.encode(scenes.queue(guests(5), 0))) == "eb1fb0efec599bea"
+  last_frame = procession.picture(Timetable(guests(5), []), 0, 320)
+  expect fingerprint(svg.encode(last_frame)) == "81f3d8565783a4aa"
 }

@@ -32,6 +32,7 @@ test -f pasted/3-प्रिया.ppm
 # The optimized program draws the river that src/known_rivers.tests records, and so does its PPM.
 test "$("$PROGRAM" sheet Ama | sha256sum | cut -c 1-16)" = da0e42681bb24c3d
 test "$(sha256sum < family/1-ama.ppm | cut -c 1-16)" = 7a3dbd19b0d4bb54
+test "$(sha256sum < sea.ppm | cut -c 1-16)" = 08a0906a590f7008
 
 # A crowd still fits in one tile, and in one queue.
 "$PROGRAM" sea $(seq 2000) --format ppm > crowd.ppm
