@@ -7,7 +7,7 @@ import ./dyes { cream, deep_blue, indigo, mid_blue, pale_blue }
 import ./geometry { Placement, Point, arc, circle, heading, point, whole }
 import ./motifs { dot }
 import ./river { River }
-import ./seating { Seating, guest_on_shore }
+import ./seating { Seating, TileSize, guest_on_shore }
 
 const tile_side = 512
 const tile_extent = Extent { width: tile_side, height: tile_side }
@@ -87,7 +87,7 @@ fn add_crackle(edit sea: Drawing, seed: Int) {
 }
 
 fn tile_drawing(guests: [River], seed: Int) -> Drawing {
-  seating = Seating.new(guests.size)
+  seating = Seating.new(guests.size, TileSize {})
   radius = F64(tile_side) / F64(2 * seating.columns)
   plain = plain_wave()
   var sea = Drawing {}

@@ -2,42 +2,78 @@
 
 const usual_columns = 4
 
-// A tile has `columns` by `columns` seats.
-pub type Seating { pub readonly guests: Size, pub readonly columns: Size }
-  claim @guests > 0 and @columns > 0 and @columns * @columns >= @guests
+// A tile is this many pixels square, unless it's given a size.
+pub const usual_side = 512
 
-pub fn Seating.new(guests: Size) -> Seating {
+pub const shortest_side = 256
+pub const longest_side = 4096
+
+pub type Side = Int where shortest_side <= it <= longest_side
+pub data TileSize { width: Side = usual_side, height: Side = usual_side }
+
+// A tile has `columns` by `rows` seats, which share out its width and its height.
+pub type Seating { pub readonly guests: Size, pub readonly columns: Size, pub readonly rows: Size }
+  claim @guests > 0 and @columns > 0 and @rows > 0 and @columns * @rows >= @guests
+
+// Returns how many seats a tile of the usual size has along each side.
+fn usual_seats(guests: Size) -> Size {
+  require guests > 0
+
+  // With a column for each guest, a small family's motifs take turns evenly.
+  if guests is 3..=6 { return guests }
+  max(usual_columns, (guests - 1).isqrt() + 1)
+}
+
+// Returns the fewest seats that fill a side, with none larger than in a tile of the usual size.
+fn fewest_seats(guests: Size, side: Side) -> Size {
+  require guests > 0
+
+  (side * usual_seats(guests)).ceil_div(usual_side)
+}
+
+// Returns a seat's shorter side, and then its longer.
+fn Seating.seat_sides(self, size: TileSize) -> (F64, F64) {
+  (width, height) = (F64(size.width) / F64(@columns), F64(size.height) / F64(@rows))
+  (min(width, height), max(width, height))
+}
+
+pub fn Seating.new(guests: Size, size: TileSize) -> Seating {
   require guests > 0
   claim result.guests == guests
 
-  // With a column for each guest, a small family's motifs take turns evenly.
-  if guests is 3..=6 { return Seating { guests, columns: guests } }
-  Seating { guests, columns: max(usual_columns, (guests - 1).isqrt() + 1) }
+  (columns, rows) = (fewest_seats(guests, size.width), fewest_seats(guests, size.height))
+  if columns * rows >= guests { return Seating { guests, columns, rows } }
+
+  // A small tile needs more seats than that, so it takes the shape that keeps them largest.
+  shapes = List.filled_by(guests.ceil_div(rows) - columns + 1, extra => {
+    Seating { guests, columns: columns + extra, rows: max(rows, guests.ceil_div(columns + extra)) }
+  })
+
+  shapes.max_by(shape => shape.seat_sides(size)) else panic("there's at least one shape")
 }
 
 pub fn Seating.with_columns(guests: Size, columns: Size) -> Seating {
   require guests > 0 and columns * columns >= guests
 
-  Seating { guests, columns }
+  Seating { guests, columns, rows: columns }
 }
 
 // The column and the row may be outside the tile, since waves hang over its edges.
 pub fn Seating.guest_at(self, column: Int, row: Int) -> Size {
   claim result < @guests
 
-  @guest_in_tile(column.floor_mod(@columns), row.floor_mod(@columns))
+  @guest_in_tile(column.floor_mod(@columns), row.floor_mod(@rows))
 }
 
 // Each row starts one seat further on, so that a guest's seats lie on diagonals.
 fn Seating.guest_in_tile(self, column: Size, row: Size) -> Size {
-  slid = if column >= row { column - row } else { column - row + @columns }
-  (row * @columns + slid) % @guests
+  (row * @columns + (column - row).floor_mod(@columns)) % @guests
 }
 
 // Nobody is missing from a tile.
 pub proof fn everyone_has_a_seat(seating: Seating, guest: Size) {
   require guest < seating.guests
-  claim any row in 0..seating.columns {
+  claim any row in 0..seating.rows {
     any column in 0..seating.columns { seating.guest_at(column, row) == guest }
   }
 
@@ -49,7 +85,7 @@ pub proof fn everyone_has_a_seat(seating: Seating, guest: Size) {
 // A wave that hangs over one edge has the same guest as the one that hangs over the opposite edge.
 pub proof fn tiles_agree(seating: Seating, column: i32, row: i32) {
   claim seating.guest_at(column + seating.columns, row) == seating.guest_at(column, row)
-  claim seating.guest_at(column, row + seating.columns) == seating.guest_at(column, row)
+  claim seating.guest_at(column, row + seating.rows) == seating.guest_at(column, row)
 }
 
 // A shore shows too few rows for a tile's plan, so there every row seats everyone in turn. As in a
@@ -69,6 +105,8 @@ pub proof fn everyone_is_on_the_shore(guests: Size, row: Size, guest: Size) {
   prove guest_on_shore(guests, (guest + row) % guests, row) == guest
 }
 
-expect [1, 3, 16, 17, 25, 26].map(guests => Seating.new(guests).columns) == [4, 3, 4, 5, 5, 6]
-expect List.filled_by(4, column => Seating.new(2).guest_at(column, 1)) == [1, 0, 1, 0]
+expect [1, 3, 16, 17, 25, 26].map(guests => Seating.new(guests, TileSize {}).columns)
+  == [4, 3, 4, 5, 5, 6]
+
+expect List.filled_by(4, column => Seating.new(2, TileSize {}).guest_at(column, 1)) == [1, 0, 1, 0]
 expect List.filled_by(4, column => guest_on_shore(3, column, 1)) == [2, 0, 1, 2]
