@@ -2,52 +2,70 @@
 import math { pi }
 import random
 import ./crackle { crack }
-import ./drawing { Drawing, Extent, Panel, Picture }
+import ./drawing { Color, Drawing, Extent, Panel, Picture }
 import ./dyes { cream, deep_blue, indigo, mid_blue, pale_blue }
-import ./geometry { Placement, Point, arc, circle, heading, point, whole }
+import ./geometry { Placement, Point, heading, oval, point, whole }
 import ./motifs { dot }
 import ./river { River }
-import ./seating { Seating, TileSize, guest_on_shore }
-
-const tile_side = 512
-const tile_extent = Extent { width: tile_side, height: tile_side }
+import ./seating { Seating, TileSize, guest_on_shore, usual_side }
 
 const middle = point(0.0, 0.0)
 
-// A wave is a disc of radius 1, whose lower corners the next row covers.
-fn plain_wave() -> Drawing {
-  var wave = Drawing {}
-  dot(edit wave, middle, 1.0, indigo)
-  for (radius, dye) in [(0.95, pale_blue), (0.87, mid_blue), (0.62, indigo), (0.57, deep_blue)] {
+// A wave's `stretch` is how many times wider and taller it is than this one, and is 1 or more.
+const round = point(1.0, 1.0)
+
+// Paints one of a wave's bands, over the larger ones.
+fn add_band(edit wave: Drawing, radius: F64, stretch: Point, dye: Color) {
+  if stretch == round {
     dot(edit wave, middle, radius, dye)
+  } else {
+    wave.fill(oval(middle, radius * stretch.x, radius * stretch.y, 64), dye)
+  }
+}
+
+// A round wave is a disc of radius 1, whose lower corners the next row covers.
+fn blank_wave(stretch: Point) -> Drawing {
+  var wave = Drawing {}
+  add_band(edit wave, 1.0, stretch, indigo)
+
+  // Three later waves meet at its foot, where the smoothed edges of ovals would leave a pinhole.
+  if stretch != round { dot(edit wave, point(0.0, stretch.y), 0.25, indigo) }
+  wave
+}
+
+fn plain_wave(stretch: Point = round) -> Drawing {
+  var wave = blank_wave(stretch)
+  for (radius, dye) in [(0.95, pale_blue), (0.87, mid_blue), (0.62, indigo), (0.57, deep_blue)] {
+    add_band(edit wave, radius, stretch, dye)
   }
 
   for index in 0..11 {
-    dot(edit wave, heading(-pi * F64(index) / 10.0) * 0.745, 0.04, cream)
+    dot(edit wave, heading(-pi * F64(index) / 10.0) * 0.745 * stretch, 0.04, cream)
   }
 
-  for radius in [0.42, 0.24] { wave.line(circle(middle, radius, 32), mid_blue, 0.06) }
+  for radius in [0.42, 0.24] {
+    wave.line(oval(middle, radius * stretch.x, radius * stretch.y, 32), mid_blue, 0.06)
+  }
+
   dot(edit wave, middle, 0.08, pale_blue)
   wave
 }
 
 // The emblem is turned back by the angle at which the wave will be placed, so that it stays
-// upright.
-fn guest_wave(guest: River, angle: F64 = 0.0) -> Drawing {
-  var wave = Drawing {}
-  for (radius, dye) in [
-    (1.0, indigo),
-    (0.95, cream),
-    (0.89, indigo),
-    (0.85, guest.palette.ground),
-  ] {
-    dot(edit wave, middle, radius, dye)
+// upright. It moves with a stretch, but keeps its shape.
+fn guest_wave(guest: River, angle: F64 = 0.0, stretch: Point = round) -> Drawing {
+  var wave = blank_wave(stretch)
+  for (radius, dye) in [(0.95, cream), (0.89, indigo), (0.85, guest.palette.ground)] {
+    add_band(edit wave, radius, stretch, dye)
   }
 
-  for side in [-1.0, 1.0] { dot(edit wave, point(0.66 * side, -0.2), 0.06, indigo) }
+  for side in [-1.0, 1.0] {
+    dot(edit wave, point(0.66 * side, -0.2) * stretch, 0.06, indigo)
+  }
 
-  dot(edit wave, point(0.0, 0.42), 0.06, indigo)
-  wave.place(guest.emblem(), Placement { at: point(0.0, -0.26), scale: 0.53, angle: -angle })
+  dot(edit wave, point(0.0, 0.42) * stretch, 0.06, indigo)
+  at = point(0.0, -0.26) * stretch
+  wave.place(guest.emblem(), Placement { at, scale: 0.53, angle: -angle })
   wave
 }
 
@@ -70,40 +88,53 @@ pub fn family(names: [Text], seed: Int) -> List<River> {
   sorted.map(name => River.named(name, seed))
 }
 
+const cracks_in_usual_tile = 64
+
 // Each crack is drawn in the neighboring tiles too, since it may run over an edge.
-fn add_crackle(edit sea: Drawing, seed: Int) {
-  side = F64(tile_side)
+fn add_crackle(edit sea: Drawing, size: TileSize, seed: Int) {
+  (corner, usual) = (point(F64(size.width), F64(size.height)), F64(usual_side))
+  cracks = (cracks_in_usual_tile * size.width * size.height).ceil_div(usual_side * usual_side)
   var rng = random.new(seed)
-  for _ in 0..64 {
-    start = point(rng.float(), rng.float()) * side
+  for _ in 0..cracks {
+    start = point(rng.float(), rng.float()) * corner
     ink = if rng.chance(0.5) { indigo.faded(0.6) } else { pale_blue.faded(0.45) }
-    for vein in crack(edit rng, start, side / 4.0) {
+    for vein in crack(edit rng, start, usual / 4.0) {
       for neighbor in 0..9 {
-        shift = point(F64(neighbor % 3 - 1), F64(neighbor / 3 - 1)) * side
-        sea.line(vein.map(at => at + shift), ink, 0.9)
+        shift = point(F64(neighbor % 3 - 1), F64(neighbor / 3 - 1)) * corner
+
+        // Most of a large tile's copies are far outside it, and would only swell its file.
+        from = start + shift
+        if -usual <= from.x <= corner.x + usual and -usual <= from.y <= corner.y + usual {
+          sea.line(vein.map(at => at + shift), ink, 0.9)
+        }
       }
     }
   }
 }
 
-fn tile_drawing(guests: [River], seed: Int) -> Drawing {
-  seating = Seating.new(guests.size, TileSize {})
-  radius = F64(tile_side) / F64(2 * seating.columns)
-  plain = plain_wave()
+// Whole waves have to fit both ways for tiles to join, so they're only round at some sizes.
+fn tile_drawing(guests: [River], seed: Int, size: TileSize) -> Drawing {
+  seating = Seating.new(guests.size, size)
+  radii =
+    point(F64(size.width) / F64(2 * seating.columns), F64(size.height) / F64(2 * seating.rows))
+  scale = min(radii.x, radii.y)
+  stretch = point(radii.x / scale, radii.y / scale)
+  plain = plain_wave(stretch)
   var sea = Drawing {}
-  for row in -1..=seating.columns {
+  for row in -1..=seating.rows {
     for column in -1..=seating.columns {
-      at = point(F64(2 * column), F64(2 * row)) * radius
-      sea.place(plain, Placement { at, scale: radius })
+      at = point(F64(2 * column), F64(2 * row)) * radii
+      sea.place(plain, Placement { at, scale })
     }
 
     for column in -1..=seating.columns {
-      at = point(F64(2 * column + 1), F64(2 * row + 1)) * radius
-      sea.place(guest_wave(guests[seating.guest_at(column, row)]), Placement { at, scale: radius })
+      at = point(F64(2 * column + 1), F64(2 * row + 1)) * radii
+      guest = guests[seating.guest_at(column, row)]
+      sea.place(guest_wave(guest, stretch: stretch), Placement { at, scale })
     }
   }
 
-  add_crackle(edit sea, seed)
+  add_crackle(edit sea, size, seed)
   sea
 }
 
@@ -145,9 +176,10 @@ pub fn shore(guests: [River], extent: Extent, edge: F64, is_dyed: fn(Point) -> B
   sea
 }
 
-pub fn tile(names: [Text], seed: Int) -> Picture uses nothing {
+pub fn tile(names: [Text], seed: Int, size: TileSize = TileSize {}) -> Picture uses nothing {
   require names.size > 0
 
-  panel = Panel { extent: tile_extent, frames: [tile_drawing(family(names, seed), seed)] }
-  Picture { title: "The sea", extent: tile_extent, panels: [panel] }
+  extent = Extent { width: size.width, height: size.height }
+  panel = Panel { extent, frames: [tile_drawing(family(names, seed), seed, size)] }
+  Picture { title: "The sea", extent, panels: [panel] }
 }

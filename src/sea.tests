@@ -1,6 +1,7 @@
 import ./drawing { color }
 import ./ppm
 import ./sea_search { is_near_color, missing_from }
+import ./seating { Side }
 
 fn names_of(count: Size) -> List<Text> { List.filled_by(count, index => "guest {index}") }
 
@@ -9,21 +10,53 @@ test "a family's cloth doesn't depend on order, repeats or capitals" {
   expect tile(["Ama", "Kofi", "Esi"], 3) != tile(["Ama", "Kofi"], 3)
 }
 
-// What a tile would have shown past its right and bottom edges has to be what the next tile shows.
-test "tiles join without a seam" {
-  count = each(1, 2, 3, 5, 6, 7, 17, 26, 101)
-  picture = tile(names_of(count), count)
-  (panel, side, overlap) = (picture.panels[0], picture.extent.width, 8)
-  expect picture.extent == Extent { width: side, height: side } and panel.extent == picture.extent
+// Numbers of names, and sizes that give them the widest waves, the tallest, nearly round ones,
+// round ones, and more than usual so that everyone has a seat.
+const odd_tiles: List<(Size, Side, Side)> = [
+  (3, 512, 342),
+  (2, 257, 512),
+  (5, 1100, 301),
+  (7, 301, 1100),
+  (3, 1024, 512),
+  (1, 256, 256),
+  (5, 256, 256),
+  (17, 256, 256),
+  (9, 256, 512),
+  (40, 333, 257),
+  (64, 256, 256),
+]
 
-  extent = Extent { width: side + overlap, height: side + overlap }
+fn each_odd_tile() -> (List<Text>, TileSize) {
+  (count, width, height) = each(odd_tiles)
+  (names_of(count), TileSize { width, height })
+}
+
+// What a tile would have shown past its right and bottom edges has to be what the next tile shows.
+fn expect_no_seam(picture: Picture, size: TileSize) {
+  (panel, width, height, overlap) = (picture.panels[0], size.width, size.height, 8)
+  expect picture.extent == Extent { width, height } and panel.extent == picture.extent
+
+  extent = Extent { width: width + overlap, height: height + overlap }
   canvas = ppm.paint(panel.frames[0], extent, cream)
-  for along in 0..side {
-    for past in 0..overlap {
-      expect is_near_color(canvas.pixel(side + past, along), canvas.pixel(past, along))
-      expect is_near_color(canvas.pixel(along, side + past), canvas.pixel(along, past))
+  for past in 0..overlap {
+    for y in 0..height {
+      expect is_near_color(canvas.pixel(width + past, y), canvas.pixel(past, y))
+    }
+
+    for x in 0..width {
+      expect is_near_color(canvas.pixel(x, height + past), canvas.pixel(x, past))
     }
   }
+}
+
+test "tiles join without a seam" {
+  count = each(1, 2, 3, 5, 6, 7, 17, 26, 101)
+  expect_no_seam(tile(names_of(count), count), TileSize { width: 512, height: 512 })
+}
+
+test "tiles of any one size join without a seam" {
+  (names, size) = each_odd_tile()
+  expect_no_seam(tile(names, names.size, size), size)
 }
 
 // Four waves meet at a point. A pixel there may be half under each, which leaves a sixteenth bare.
@@ -45,6 +78,17 @@ test "no ground shows through a tile" {
   expect not has_holes(panel.frames[0], panel.extent, 0)
 }
 
+test "no ground shows through a tile of any size" {
+  (names, size) = each_odd_tile()
+  panel = tile(names, 0, size).panels[0]
+  expect not has_holes(panel.frames[0], panel.extent, 0)
+}
+
+test "no ground shows where four small ovals meet in the middle of a pixel" {
+  panel = tile(names_of(101), 0, TileSize { width: 301, height: 303 }).panels[0]
+  expect not has_holes(panel.frames[0], panel.extent, 0)
+}
+
 test "no ground shows through a shore, past its first row of waves" {
   (extent, edge) = (Extent { width: each(216, 384), height: 288 }, each(1, 100, 175))
   water = shore(family(names_of(3), 0), extent, F64(edge), _ => true)
@@ -52,14 +96,24 @@ test "no ground shows through a shore, past its first row of waves" {
   expect not has_holes(water, extent, edge + shore_wave_width / 2)
 }
 
-fn missing_from_tile(guests: [Text], wanted: [Text], seed: Int) -> List<Text> {
-  panel = tile(guests, seed).panels[0]
+fn missing_from_tile(
+  guests: [Text],
+  wanted: [Text],
+  seed: Int,
+  size: TileSize = TileSize {},
+) -> List<Text> {
+  panel = tile(guests, seed, size).panels[0]
   missing_from(panel.frames[0], panel.extent, wanted, seed)
 }
 
 test "everyone's own motif is in plain view inside the tile" {
   names = names_of(each(1, 2, 3, 4, 5, 6, 7, 16, 17, 25, 26, 40, 101))
   expect missing_from_tile(names, names, each(0, -3)) == []
+}
+
+test "everyone's own motif is in plain view, upright and unstretched, at any size" {
+  (names, size) = each_odd_tile()
+  expect missing_from_tile(names, names, -3, size) == []
 }
 
 test "a tile has room for 256 motifs that are large enough to make out" {
@@ -69,4 +123,39 @@ test "a tile has room for 256 motifs that are large enough to make out" {
 
 test "someone who hasn't gone in isn't found in the tile" {
   expect missing_from_tile(["Kofi", "Esi"], ["Ama", "Kofi", "Esi"], 0) == ["Ama"]
+}
+
+// Measures a tile's first mark, which is the outside of a wave.
+fn drawn_wave(names: [Text], size: TileSize) -> Point {
+  mark = tile(names, 0, size).panels[0].frames[0].marks[0]
+  var low = mark.points[0], high = mark.points[0]
+  for at in mark.points {
+    low = low.min(at)
+    high = high.max(at)
+  }
+
+  ink = if mark.style is :line(width) { width } else { 0.0 }
+  high - low + point(ink, ink)
+}
+
+test "a wave is drawn as large as its seat, and no wider or taller than in the usual tile" {
+  (names, size) = each_odd_tile()
+  (wave, usual) = (drawn_wave(names, size), drawn_wave(names, TileSize {}))
+  expect wave.x < usual.x + 1e-9 and wave.y < usual.y + 1e-9
+
+  seating = Seating.new(names.size, size)
+  expect (wave.x * F64(seating.columns) - F64(size.width)).abs() < 1e-9
+  expect (wave.y * F64(seating.rows) - F64(size.height)).abs() < 1e-9
+}
+
+test "the crackle reaches every part of a large tile, as densely as in the usual one" {
+  var sea = Drawing {}
+  add_crackle(edit sea, TileSize { width: 2048, height: 1024 }, 0)
+  var veins = Map<(Int, Int), Int>()
+  for mark in sea.marks {
+    (x, y) = (whole(mark.points[0].x / 512.0), whole(mark.points[0].y / 512.0))
+    if 0 <= x < 4 and 0 <= y < 2 { veins.increment((x, y)) }
+  }
+
+  expect veins.values().sum() == 8 * 128 and veins.all((_, count) => 64 < count < 192)
 }
