@@ -10,6 +10,7 @@ import ./procession
 import ./river
 import ./scenes
 import ./sea
+import ./seating { Side, TileSize, longest_side, shortest_side }
 import ./sheet
 import ./svg
 import ./timetable { Timetable, most_guests }
@@ -29,10 +30,16 @@ data Options {
 type Command =
   | all(names: Names)  // save each sheet, the sea and the queue in the folder --out
   | sheet(name: Name)  // draw a river's animation sheet
-  | sea(names: Names)  // draw the sea tile that these names share
+  | sea(names: Names, Sea)  // draw the sea tile that these names share
   | queue(names: Names)  // draw them all waiting by the sea, which moves in SVG
   | play(name: Name, Play)  // animate one river, in SVG
   | procession(names: Names, Procession)  // show them going into the sea one by one, in SVG
+
+data Sea {
+  size: cli.AnyText?,  // width and height in pixels, 256 to 4096, 512x512 by default
+}
+
+Sea is cli.Cli { size as "--size WxH" }
 
 data Play {
   act: Act?,  // loop this act, instead of the whole story
@@ -117,6 +124,24 @@ fn save_all(folder: Path, names: Names, seed: Int, format: Format) {
   io.save("{folder}/queue.{format.name}", encode(scenes.queue(names, seed), format))
 }
 
+fn parse_size(text: Str) -> TileSize? {
+  (width, some(height)) = text.cut('x') else return none
+  TileSize {
+    width: try Side.of(try width.parse_digits(10)),
+    height: try Side.of(try height.parse_digits(10)),
+  }
+}
+
+// --size is read here, so that any wrong value is told the limits, even one that starts with a
+// dash.
+fn choose_size(asked: cli.AnyText?) -> TileSize {
+  text = (asked else return TileSize {}).text()
+  parse_size(text) else fail cli.invalid(
+    "rivers",
+    "--size has to be WxH, as in 1024x512, with each from {shortest_side} to {longest_side}",
+  )
+}
+
 fn plan_procession(names: Names, ahead: [Name]) -> Timetable {
   Timetable(names, ahead) catch refusal {
     fail cli.invalid("rivers", match refusal {
@@ -159,7 +184,7 @@ fn run(options: Options) {
       return
     }
     :sheet(name) => sheet.sheet(name, seed)
-    :sea(names) => sea.tile(names, seed)
+    :sea(names, asked) => sea.tile(names, seed, choose_size(asked.size))
     :queue(names) => scenes.queue(names, seed)
     :play(name, play) => scenes.play(name, seed, play.act)
     :procession(names, asked) => {

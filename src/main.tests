@@ -333,3 +333,75 @@ test "no other command takes a procession's options" with scenarios {
     expect result.exit_code == 2 and result.stdout == ""
   })
 }
+
+test "a sea is saved at the size that's asked for, in either format" with scenarios {
+  with_tool(() => {
+    expect run_command("sea Ama Kofi Esi --size 1024x512 --out banner.ppm") == CommandResult {}
+    banner = read_file_bytes("banner.ppm") else []
+    header = "P6\n1024 512\n255\n"
+    expect banner.starts_with(header) and banner.size == header.size + 1024 * 512 * 3
+
+    expect run_command("sea Ama Kofi --seed 7 --size 512x4096 --out strip.svg") == CommandResult {}
+    strip = read_file("strip.svg") else ""
+    expect strip.lines()[0].contains(" width='512' height='4096' viewBox='0 0 512 4096' ")
+    expect strip == svg.encode(sea.tile(["Ama", "Kofi"], 7, TileSize { width: 512, height: 4096 }))
+  })
+}
+
+test "asking for the usual size changes nothing" with scenarios {
+  with_tool(() => {
+    expect run_command("sea Ama Kofi --size 512x512") == run_command("sea Ama Kofi")
+  })
+}
+
+test "a size is read in digits, up to each limit" {
+  for side in 0..5000 {
+    allowed: Int? = if 256 <= side <= 4096 { side } else { none }
+    expect parse_size("{side}x300").map(size => Int(size.width)) == allowed
+    expect parse_size("300x{side}").map(size => Int(size.height)) == allowed
+  }
+
+  expect parse_size("0300x{"0".repeat(30)}400") == TileSize { width: 300, height: 400 }
+}
+
+test "any other size is refused with both limits, and nothing is written" with scenarios {
+  with_tool(() => {
+    size = each(
+      "255x512",
+      "512x4097",
+      "1024",
+      "",
+      "x",
+      "512x",
+      "x512",
+      "512X512",
+      "512×512",
+      "512x512x512",
+      "+512x512",
+      "512x+512",
+      "-512x512",
+      "-x512",
+      " 512x512",
+      "512x512\n",
+      "512.0x512",
+      "1_024x512",
+      "0x200",
+      "５１２x512",
+      "18446744073709552128x512",
+    )
+
+    message = "--size has to be WxH, as in 1024x512, with each from 256 to 4096"
+    expect run_command("sea Ama --size '{size}' {each("", "--out sea.svg")}")
+      == CommandResult { exit_code: 2, stderr: "rivers: {message} (see --help)\n" }
+    expect read_file_bytes("sea.svg") is none
+  })
+}
+
+test "no other command takes a size" with scenarios {
+  with_tool(() => {
+    command = each("all Kofi", "sheet", "queue", "play", "procession")
+    result = run_command("{command} Ama --size 1024x512 --out family")
+    expect result.exit_code == 2 and result.stdout == "" and result.stderr.contains("--size")
+    expect read_file_bytes("family") is none and read_file_bytes("family/sea.svg") is none
+  })
+}

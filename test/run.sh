@@ -40,6 +40,15 @@ expect_ppm crowd.ppm 512 512
 "$PROGRAM" queue $(seq 40) --format ppm > crowd.ppm
 expect_ppm crowd.ppm 1752 2880
 
+# A sea has the size that's asked for, up to the largest, and the usual size changes nothing.
+"$PROGRAM" sea Ama Kofi Esi --size 4096x4096 --out cloth.ppm
+expect_ppm cloth.ppm 4096 4096
+"$PROGRAM" sea $(seq 100) --size 4096x4001 --out cloth.ppm
+expect_ppm cloth.ppm 4096 4001
+"$PROGRAM" sea $(seq 2000) --size 256x257 --out crowd.ppm
+expect_ppm crowd.ppm 256 257
+"$PROGRAM" sea Ama Kofi Esi --size 512x512 --format ppm | cmp - sea.ppm
+
 # The longest procession keeps within 8 MB a name, and its last frame can be kept.
 ahead=$(seq -f '--ahead %g' 2 12)
 "$PROGRAM" procession $(seq 12) $ahead --out procession.svg
