@@ -12,7 +12,12 @@ pub type Side = Int where shortest_side <= it <= longest_side
 pub data TileSize { width: Side = usual_side, height: Side = usual_side }
 
 // A tile has `columns` by `rows` seats, which share out its width and its height.
-pub type Seating { pub readonly guests: Size, pub readonly columns: Size, pub readonly rows: Size }
+pub type Seating {
+  pub readonly guests: Size,
+  pub readonly columns: Size,
+  pub readonly rows: Size,
+  slides: Bool = false,  // Whether each row starts one seat further on.
+}
   claim @guests > 0 and @columns > 0 and @rows > 0 and @columns * @rows >= @guests
 
 // Returns how many seats a tile of the usual size has along each side.
@@ -42,7 +47,12 @@ pub fn Seating.new(guests: Size, size: TileSize) -> Seating {
   claim result.guests == guests
 
   (columns, rows) = (fewest_seats(guests, size.width), fewest_seats(guests, size.height))
-  if columns * rows >= guests { return Seating { guests, columns, rows } }
+  if columns * rows >= guests {
+    // Rows that don't come out even already make diagonals, which sliding can spoil. But the usual
+    // tile has always slid, and people have kept it.
+    slides = columns % guests == 0 or size == TileSize {}
+    return Seating { guests, columns, rows, slides }
+  }
 
   // A small tile needs more seats than that, so it takes the shape that keeps them largest.
   shapes = List.filled_by(guests.ceil_div(rows) - columns + 1, extra => {
@@ -55,7 +65,7 @@ pub fn Seating.new(guests: Size, size: TileSize) -> Seating {
 pub fn Seating.with_columns(guests: Size, columns: Size) -> Seating {
   require guests > 0 and columns * columns >= guests
 
-  Seating { guests, columns, rows: columns }
+  Seating { guests, columns, rows: columns, slides: true }
 }
 
 // The column and the row may be outside the tile, since waves hang over its edges.
@@ -65,9 +75,10 @@ pub fn Seating.guest_at(self, column: Int, row: Int) -> Size {
   @guest_in_tile(column.floor_mod(@columns), row.floor_mod(@rows))
 }
 
-// Each row starts one seat further on, so that a guest's seats lie on diagonals.
+// Guests take the seats in turn, so that a guest's seats lie on diagonals.
 fn Seating.guest_in_tile(self, column: Size, row: Size) -> Size {
-  (row * @columns + (column - row).floor_mod(@columns)) % @guests
+  slid = if @slides { (column - row).floor_mod(@columns) } else { column }
+  (row * @columns + slid) % @guests
 }
 
 // Nobody is missing from a tile.
@@ -78,7 +89,8 @@ pub proof fn everyone_has_a_seat(seating: Seating, guest: Size) {
   }
 
   spec home_row = guest / seating.columns
-  spec home_column = (guest % seating.columns + home_row) % seating.columns
+  spec slide = if seating.slides { home_row } else { 0 }
+  spec home_column = (guest % seating.columns + slide) % seating.columns
   prove seating.guest_at(home_column, home_row) == guest
 }
 

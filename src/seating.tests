@@ -55,3 +55,17 @@ test "nobody has two seats more than anyone else" (guests: Crowd, size: TileSize
   fewest = seats.min() else 0
   expect fewest > 0 and seats.all(count => count <= fewest + 1)
 }
+
+test "a family's motifs take turns across and down, at any width" {
+  guests = each(2..=12)
+  for width in 256..=4096 by 64 {
+    seating = Seating.new(guests, TileSize { width, height: 1920 })
+    for row in 1..seating.rows {
+      for column in 1..seating.columns {
+        guest = seating.guest_at(column, row)
+        expect guest != seating.guest_at(column - 1, row)
+        expect guest != seating.guest_at(column, row - 1)
+      }
+    }
+  }
+}
