@@ -177,6 +177,18 @@ fn run(options: Options) {
     }
   }
 
+  // A sea is only encoded at the size that --size gives, or at 512 by 512 without one.
+  claim before encode(picture, _) {
+    if options.command is :sea(_, asked) {
+      match asked.size {
+        some(text) => parse_size(text.text()) is some(size)
+          and picture.extent.width == size.width
+          and picture.extent.height == size.height
+        none => picture.extent.width == 512 and picture.extent.height == 512
+      }
+    }
+  }
+
   (seed, out, format) = (options.seed, options.out?.path(), choose_format(options))
   picture = match options.command {
     :all(names) => {

@@ -178,6 +178,8 @@ pub fn shore(guests: [River], extent: Extent, edge: F64, is_dyed: fn(Point) -> B
 
 pub fn tile(names: [Text], seed: Int, size: TileSize = TileSize {}) -> Picture uses nothing {
   require names.size > 0
+  claim result.extent.width == size.width and result.extent.height == size.height
+  claim result.panels.size == 1 and result.panels[0].extent == result.extent
 
   extent = Extent { width: size.width, height: size.height }
   panel = Panel { extent, frames: [tile_drawing(family(names, seed), seed, size)] }

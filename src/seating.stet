@@ -46,7 +46,25 @@ pub fn Seating.new(guests: Size, size: TileSize) -> Seating {
   require guests > 0
   claim result.guests == guests
 
+  // No seat is wider or taller than in a tile of the usual size.
+  spec usual = usual_seats(guests)
+  claim if size == TileSize {} { result.columns == usual and result.rows == usual }
+  claim size.width * usual <= 512 * result.columns and size.height * usual <= 512 * result.rows
+
+  // Unless the tile is under the usual size one way, a column or a row fewer would break that.
+  claim if size.width >= 512 and size.height >= 512 {
+    size.width * usual > 512 * (result.columns - 1)
+      and size.height * usual > 512 * (result.rows - 1)
+  }
+
   (columns, rows) = (fewest_seats(guests, size.width), fewest_seats(guests, size.height))
+
+  // This keeps the proof's search short.
+  prove if size.width >= 512 and size.height >= 512 { columns * rows >= guests } by {
+    prove usual * usual >= guests
+    prove columns >= usual and rows >= usual
+  }
+
   if columns * rows >= guests {
     // Rows that don't come out even already make diagonals, which sliding can spoil. But the usual
     // tile has always slid, and people have kept it.
