@@ -60,10 +60,7 @@ pub fn Seating.new(guests: Size, size: TileSize) -> Seating {
   (columns, rows) = (fewest_seats(guests, size.width), fewest_seats(guests, size.height))
 
   // This keeps the proof's search short.
-  prove if size.width >= 512 and size.height >= 512 { columns * rows >= guests } by {
-    prove usual * usual >= guests
-    prove columns >= usual and rows >= usual
-  }
+  prove if size.width >= 512 and size.height >= 512 { columns * rows >= guests }
 
   if columns * rows >= guests {
     // Rows that don't come out even already make diagonals, which sliding can spoil. But the usual
