@@ -43,7 +43,7 @@
   are the fewest that are no wider or taller than in the same names' 512 tile. If that would leave
   someone out, there are more, with their shorter side as long as it can be, and then their longer.
 - A motif is upright and never stretched, so it's sized by its wave's shorter side. A tile's crackle
-  is as fine and as dense at any size.
+  is as fine and as dense at any size. Names share its waves evenly, to within one.
 - The sea tile doesn't depend on the order of the names, and a repeated name counts once.
 - A moving picture as PPM is its first frame.
 - `play` repeats whatever it shows, so a story or the enter act cuts back to the start at its end.

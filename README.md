@@ -10,6 +10,7 @@ Build it with `stet release -o out/rivers`. Then:
     out/rivers all Ama Kofi Esi --out family      # a sheet each, their sea tile and their queue
     out/rivers sheet Ama > ama.svg                # one animation sheet
     out/rivers sea Ama Kofi Esi --out sea.ppm     # a 512 x 512 tile with everyone's motif
+    out/rivers sea Ama --size 1080x1920 > a.svg   # or one that fills a phone's screen
     out/rivers queue Ama Kofi Esi > queue.svg     # all of them, waiting by the sea
     out/rivers play Ama --seed 7 > story.svg      # one river's whole story
     out/rivers play Ama --act nod > nod.svg       # or one act of it
@@ -39,6 +40,18 @@ starts from the same frame, so any act can follow one that loops.
 | enter | 10-11 | 16 | no | It stretches into the sea with its eyes closed, and its motif spreads |
 
 A sheet is about 4 MB as SVG. A queue takes about 1.5 MB of file and 7 MB of memory for each name.
+
+## The sea
+
+`sea --size WxH` draws the tile W pixels wide and H high, each from 256 to 4096. Without it the tile
+is 512x512, which is also what `all` saves. Copies of a tile join without a seam at any size.
+
+A larger tile has more waves, not larger ones. A whole number of them has to fit each way, so at
+most sizes they're a little smaller than in the 512 tile, and a little oval. Motifs keep their
+shape. A small tile with many names shrinks its waves until there's one for everyone.
+
+At the largest sizes, a few names take 2 seconds, and 50 MB as PPM or 6 MB as SVG. A crowd has
+smaller waves, so there each name takes up to 0.4 MB of SVG and 2 MB of memory.
 
 ## The procession
 
@@ -76,8 +89,8 @@ minute to open the largest.
 - Turkish İ and ı aren't matched by case, so IŞIK and Işık are two names, with two rivers.
 - About one pair of names in 1,500 shares a motif and its dyes, as Eve and Ian do, so their sea
   looks like one person's. Try another `--seed`.
-- The tile is always 512 pixels square, so its motifs shrink as names are added. Past 256 names
-  they're under 16 pixels across.
+- A tile's motifs shrink as names are added, and a larger tile doesn't enlarge them. Past 256 names
+  they're under 16 pixels across, or past 64 names at 256x256.
 - The river that's nodded ahead in a sheet or a story is a stranger, and none of the names given.
 - A moving picture as PPM is only its first frame, which for `play` is the same in every act. Only a
   procession has `--frame`.
@@ -100,8 +113,13 @@ Proved, for every call that returns:
   tested.
 - The family that's made from a list of names holds each one's river, and no other. That a repeated
   name counts once, and that a sea is drawn from all of its names, are only tested.
-- A tile's seating plan gives every guest a seat, however many there are, and repeats exactly from
-  one tile to the next.
+- A tile's seating plan gives every guest a seat, at any size and however many there are, and
+  repeats exactly from one tile to the next.
+- No seat in that plan is wider or taller than in the 512 tile's. If both sides are 512 or more, it
+  has the fewest columns and rows that allow that. The choice for a smaller tile, and drawing each
+  wave at its seat's size, are only tested.
+- The picture that `sea` encodes has the size that's read from `--size`, or 512x512 without one.
+  Reading that text, and writing the size into the file, are only tested.
 - Each row of a shore's seating plan seats every guest, and every shore that's drawn is long enough
   for that many waves. Drawing the waves from either plan, so that they show, is only tested.
 - Every act fills whole rows of the sheet.
@@ -138,15 +156,20 @@ Tested for every procession, of 1 to 12 names with any of them nodded ahead:
 
 Tested on examples:
 - Rivers that people have don't change. src/known_rivers.tests records the choices for 3,000 names,
-  eleven whole sheets and every motif.
+  eleven whole sheets and every motif, and eleven 512 tiles, a queue and a procession's last frame.
 - No command's output changes when invisible marks are added to a name. A sheet's file name keeps
   letters, digits and the accents and vowel signs on them.
 - The print stays between the banks. Sheets, stories, queues and SVG keep the frames in order.
 - Nobody in a queue is hidden by another, for up to 14 names.
 - Sea tiles match at their edges pixel by pixel and have no holes, for up to 101 names.
-- Everyone's own motif is whole, upright and uncovered in a tile of up to 256 names, in a queue's
-  sea for up to 100, and in the sea that a river has just entered. In a fuller tile each still has a
-  seat, but a motif is under 16 pixels across, and for thousands it's too small to make out.
+- So do tiles of eleven other sizes and families, with wide, tall and crowded waves, and there
+  everyone's motif is whole, upright, unstretched and uncovered. The numbers of columns and rows
+  match a search of every grid, for 100 sizes and 15 families.
+- A line break in a name is a space in a timetable, and no other character is changed there.
+- Everyone's own motif is whole, upright and uncovered in a 512 tile of up to 256 names, in a
+  queue's sea for up to 100, and in the sea that a river has just entered. In a fuller tile each
+  still has a seat, but a motif is under 16 pixels across, and for thousands it's too small to make
+  out.
 - In every frame of processions of 1, 3 and 12 names, each river is in one place, goes only forward
   and leaves only under the waves, and the sea has everyone who has gone in and nobody who isn't yet
   in the water. That those motifs are uncovered is checked in some frames, and so is that a still
