@@ -1,0 +1,38 @@
+# Reviews
+
+## 2027-01-06, at 4358464: no bug found
+
+Tried on the built program:
+- **Sizes.** 21 odd values of `--size`, and 200 random sizes and families, which all came out at
+  their size and filled. 120 pictures matched the build from before `--size` byte for byte, as did
+  the seas among them with `--size 512x512`.
+- **Seams.** Four PPM tiles laid side by side, and 14 SVG tiles of up to 4096x4096 in Chromium.
+- **Sheets.** For 200 names, every act starts from the same pixels, and no cell cuts off its river
+  in an act that loops.
+- **Processions.** For 5 and 12 names with `--ahead`, every `--frame` has the moving SVG's shapes
+  in the same places. Of 17 frames sought in Chromium, nine matched their stills exactly, and the
+  rest differed slightly in under 0.1% of their pixels. Both stay on their last frame.
+- **Names.** Several scripts and cases, XML, bytes that aren't UTF-8, 100,000 letters, and 126
+  spaces, controls and format characters at a name's ends. Also the ends of `--seed` and `--frame`.
+- **Files.** Odd endings, links, a missing folder, a full disk, and `all` with `../x`, a long name
+  and a repeat.
+- **Crowds.** 20,000 names at 256x257, 1,000 at 4096x4001 and a queue of 100, each within 6 seconds.
+
+### For the owner to decide
+README.md or NOTES.md names each of these, so none is counted as a bug.
+1. **A larger tile can have fewer waves,** though the ticket says more. NOTES.md asks about this for
+   17 names, but seven are enough: `sea 1 2 3 4 5 6 7` has nine waves with motifs at 340x256, and
+   eight at 344x256. Nobody is left out.
+2. **Nothing limits a large sea's cost.** 1,000 names at 4096x4001 take 1.8 GB of memory and make a
+   320 MB SVG, with no warning. README.md's 6 MB for "a few names" holds for three, but six make
+   16 MB.
+
+These can still surprise a user, but the owner has settled them: `sea Eve Ian` is byte for byte
+`sea Eve`; IŞIK and Işık are two names; and `--out sea.pdf`, `--out sea.webp` or a link named `.svg`
+to a `.ppm` file gets SVG with no warning.
+
+### What's called proved
+Each item in README.md has claims behind it. Some could be read as saying more, so README.md now
+says that these are only tested: that each command draws from the names and seed that it's given,
+that a river stays the same between versions, how many waves the 512 tile has, that drawn tiles have
+no seam, and that `all` gives each picture its own file.
