@@ -97,42 +97,37 @@ minute to open the largest.
 
 ## What's proved, and what's tested
 
-The proofs cover the plans, which are in whole numbers. The shapes and the drawing are in floating
-point, and are only tested.
+The proofs cover the program's plans: which river a name gets, how far its pattern moves, whose
+motif goes on which wave, and who enters when. That each command makes those plans from the names
+and seed that you give, and then draws them correctly, is only tested. So no proof says that a motif
+can be seen, or that a seam can't.
 
-Proved, for every call that returns:
-- A name gives one river for a seed, however it was typed. Which spellings count as one name is left
-  to the Unicode library, and is only tested.
-- Adding an invisible mark anywhere in a name leaves its river the same, and a name without such
-  marks goes to that library untouched. Which characters are those marks, and that they change no
-  title or file name either, are only tested.
-- The schedule for the current moves the cloth downstream at both the head and the tail in every
-  frame, however the river's length changes, and adds up to a whole number of repeats at the head
-  in each loop. Closing the loop hurries no frame by more than its share of one repeat. Measuring
-  the river, drawing the cloth by that schedule and keeping it slow enough to follow are only
-  tested.
-- The family that's made from a list of names holds each one's river, and no other. That a repeated
-  name counts once, and that a sea is drawn from all of its names, are only tested.
-- A tile's seating plan gives every guest a seat, at any size and however many there are, and
-  repeats exactly from one tile to the next.
-- No seat in that plan is wider or taller than in the 512 tile's. If both sides are 512 or more, it
-  has the fewest columns and rows that allow that. The choice for a smaller tile, and drawing each
-  wave at its seat's size, are only tested.
-- The picture that `sea` encodes has the size that's read from `--size`, or 512x512 without one.
-  Reading that text, and writing the size into the file, are only tested.
-- Each row of a shore's seating plan seats every guest, and every shore that's drawn is long enough
-  for that many waves. Drawing the waves from either plan, so that they show, is only tested.
-- Every act fills whole rows of the sheet.
-- A procession's plan has exactly one step in which each guest enters. The order of the steps, and
-  turning names into guests, are only tested.
-- In the plan for a procession's sea, everyone has a wave beyond the first row, and the frame that's
-  chosen to dye a wave is inside its guest's entering step, after that step's first. Drawing the
-  waves by that plan is only tested.
-- A command that saves one picture never picks PPM for an `--out` that ends in `.svg`, or SVG for
-  `.ppm`, or either for `.png`, `.jpg`, `.jpeg` or `.gif`. That the file then holds the format that
-  was picked, that other endings are accepted and that `all`'s files match theirs are only tested.
-- `all` only succeeds after as many saves as it has pictures, none of which failed. What goes in
-  each file is only tested.
+Proved, unless the program stops with an error:
+- **Names.** Spellings that count as one name give the same river for a seed, and adding an
+  invisible mark anywhere never changes it. Which spellings count as one, which characters are those
+  marks, and that a river stays the same from one version to the next are only tested.
+- **Flow.** The pattern moves downstream at both the head and the tail in every frame, and at the
+  head it ends each loop as it began. Ending that way adds at most an even share of one repeat to
+  each frame's movement. Measuring the river's length for this, and that the pattern is slow enough
+  to follow, are only tested.
+- **Sheets.** Every act has enough frames to fill whole rows, with none left over.
+- **Who is in a sea.** The rivers chosen for a tile or a queue's sea include every name's, and no
+  other. Each has a wave in a tile of any size, and in every row of motifs in a queue's sea. That a
+  repeated name counts once, and that the waves are shared evenly, are only tested.
+- **Joining tiles.** A wave that hangs over one edge is the same person's at the opposite edge.
+- **Wave sizes.** No wave is wider or taller than in the same names' 512 tile. If both sides are 512
+  or more, there are the fewest waves that allow that. How many there are in a smaller tile, or in
+  the 512 tile itself, is only tested.
+- **Tile sizes.** `sea` makes its picture at the size that it reads from `--size`, or 512x512
+  without one. Reading that option, and writing the size into the file, are only tested.
+- **Processions.** Everyone enters in exactly one step, and has a wave beyond the sea's first row.
+  Their waves are dyed during that step, after its first frame. The order of the steps, and which
+  names count as repeats, are only tested.
+- **File endings.** A command that saves one picture never picks PPM for an `--out` that ends in
+  `.svg`, or SVG for `.ppm`, or either for `.png`, `.jpg`, `.jpeg` or `.gif`. That the file then
+  holds the format that was picked, and that other endings are accepted, are only tested.
+- **Saving everything.** `all` only succeeds after one save for each name and two more, none of
+  which failed. That each picture goes in its own file, in the right format, is only tested.
 
 The compiler checks that drawing and encoding use no clock, file or outside source of chance.
 Indexes, sums and shapes that aren't finite are checked at run time, and a bad one stops the
@@ -168,7 +163,7 @@ Tested on examples:
 - A line break in a name is a space in a timetable, and no other character is changed there.
 - Everyone's own motif is whole, upright and uncovered in a 512 tile of up to 256 names, in a
   queue's sea for up to 100, and in the sea that a river has just entered. In a fuller tile each
-  still has a seat, but a motif is under 16 pixels across, and for thousands it's too small to make
+  still has a wave, but a motif is under 16 pixels across, and for thousands it's too small to make
   out.
 - In every frame of processions of 1, 3 and 12 names, each river is in one place, goes only forward
   and leaves only under the waves, and the sea has everyone who has gone in and nobody who isn't yet
