@@ -1,6 +1,6 @@
 import ./drawing { color }
 import ./ppm
-import ./sea_search { is_near_color, missing_from }
+import ./sea_search { copies_in, is_near_color, missing_from }
 import ./seating { Side }
 
 fn names_of(count: Size) -> List<Text> { List.filled_by(count, index => "guest {index}") }
@@ -123,6 +123,36 @@ test "a tile has room for 256 motifs that are large enough to make out" {
 
 test "someone who hasn't gone in isn't found in the tile" {
   expect missing_from_tile(["Kofi", "Esi"], ["Ama", "Kofi", "Esi"], 0) == ["Ama"]
+}
+
+// Reads whose motif is on each wave from the drawing itself, a row at a time.
+fn drawn_rows(names: [Text], size: TileSize) -> List<List<Text>> {
+  marks = tile(names, 0, size).panels[0].frames[0].marks
+  var found = List<(Int, Int, Text)>()
+  for name in names {
+    for motif in copies_in(marks, River.named(name, 0)) {
+      (x, y) = (whole(motif.at.x), whole(motif.at.y))
+      if 0 <= x < size.width and 0 <= y < size.height { found.push((y, x, name)) }
+    }
+  }
+
+  var rows = Map<Int, List<Text>>()
+  for (y, _, name) in found.sorted() { rows.get_or_insert(y, []).push(name) }
+  rows.values()
+}
+
+test "no motif is drawn beside or above itself, even where tiles join" {
+  (count, width, height, columns, rows): (Size, Side, Side, Size, Size) =
+    each((3, 600, 600, 4, 4), (2, 600, 600, 6, 6), (4, 1080, 1920, 9, 15))
+  names: List<Text> = ["Ama", "Kofi", "Esi", "Yaw"]
+  drawn = drawn_rows(names[..count], TileSize { width, height })
+  expect drawn.map(row => row.size) == List.filled(rows, columns)
+  for row in 0..rows {
+    for column in 0..columns {
+      expect drawn[row][column] != drawn[row][(column + 1) % columns]
+      expect drawn[row][column] != drawn[(row + 1) % rows][column]
+    }
+  }
 }
 
 // Measures a tile's first mark, which is the outside of a wave.
