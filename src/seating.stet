@@ -115,6 +115,16 @@ pub proof fn tiles_agree(seating: Seating, column: i32, row: i32) {
   claim seating.guest_at(column, row + seating.rows) == seating.guest_at(column, row)
 }
 
+// Wherever two seats are side by side or one above the other, in one tile or across a join, they
+// have different guests. Only the usual tile is exempt.
+pub proof fn neighbors_differ(guests: Size, size: TileSize, column: i32, row: i32) {
+  require guests >= 2, size.width != 512 or size.height != 512
+
+  spec seating = Seating.new(guests, size)
+  claim seating.guest_at(column, row) != seating.guest_at(column + 1, row)
+  claim seating.guest_at(column, row) != seating.guest_at(column, row + 1)
+}
+
 // A shore shows too few rows for a tile's plan, so there every row seats everyone in turn. As in a
 // tile, each row starts one seat further on.
 pub fn guest_on_shore(guests: Size, column: Size, row: Size) -> Size {

@@ -56,16 +56,34 @@ test "nobody has two seats more than anyone else" (guests: Crowd, size: TileSize
   expect fewest > 0 and seats.all(count => count <= fewest + 1)
 }
 
-test "a family's motifs take turns across and down, at any width" {
-  guests = each(2..=12)
-  for width in 256..=4096 by 64 {
-    seating = Seating.new(guests, TileSize { width, height: 1920 })
-    for row in 1..seating.rows {
-      for column in 1..seating.columns {
+// Each side steps by much less than a seat, so that no number of columns or rows is skipped.
+fn seatings_up_to(guests: Size, longest: Side) -> List<Seating> {
+  var seatings = Map<(Size, Size), Seating>()
+  for width in 256..=longest by 16 {
+    for height in 256..=longest by 16 {
+      if width == 512 and height == 512 { continue }
+      seating = Seating.new(guests, TileSize { width, height })
+      seatings[(seating.columns, seating.rows)] = seating
+    }
+  }
+
+  seatings.values()
+}
+
+test "everyone takes turns across and down, even at a join, and has an even share" {
+  guests = each(2..=60)
+  for seating in seatings_up_to(guests, if guests <= 12 { 4096 } else { 1536 }) {
+    var seats = List.filled(guests, 0)
+    for row in 0..seating.rows {
+      for column in 0..seating.columns {
         guest = seating.guest_at(column, row)
         expect guest != seating.guest_at(column - 1, row)
         expect guest != seating.guest_at(column, row - 1)
+        seats[guest] += 1
       }
     }
+
+    fewest = seats.min() else 0
+    expect fewest > 0 and seats.all(count => count <= fewest + 1)
   }
 }
