@@ -1,9 +1,7 @@
 # Notes
 
 ## Open questions
-- May a small tile with many names have a few more waves than a larger one? It needs a wave for each
-  name (rule 6), in whole rows. 17 names get 4 by 5 at 256x256, and 3 by 6 at 256x520. Using the
-  fewest waves would never do that, but would squash some to a quarter of their width or height.
+None.
 
 ## Rules that must always hold
 1. The same name and seed always give the same river, whoever else is in the queue.
@@ -22,6 +20,9 @@
 11. A sea tile has exactly the size that was asked for.
 12. Without `--size`, or with `--size 512x512`, every picture is byte for byte what it was before
     there was a `--size`.
+13. Except at 512x512, a sea tile of two or more names never has one name on neighboring motif waves,
+    even across a join. Neighbors are side by side in a row, or straight above and below in
+    successive rows of motifs.
 
 ## Other rules
 - A name is treated as if these weren't in it: U+00AD, U+061C, U+200B, U+200E, U+200F, U+202A to
@@ -40,10 +41,13 @@
   W and H are from 256 to 4096, in ASCII digits, which may start with zeros, joined by a small x.
   Any other value is refused with both limits. No other command takes `--size`.
 - A tile is filled from edge to edge by a whole number of waves each way, so they may be oval. They
-  are the fewest that are no wider or taller than in the same names' 512 tile. If that would leave
-  someone out, there are more, with their shorter side as long as it can be, and then their longer.
+  are the fewest that are no wider or taller than in the same names' 512 tile. With exactly two
+  names, an odd number of columns, or of rows, goes up by one. If that would leave someone out,
+  there are more, with their shorter side as long as it can be, and then their longer. So a small
+  crowded tile may have a few more waves than a larger one.
 - A motif is upright and never stretched, so it's sized by its wave's shorter side. A tile's crackle
-  is as fine and as dense at any size. Names share its waves evenly, to within one.
+  is as fine and as dense at any size. Names share its waves evenly, to within one, in an orderly
+  repeat. Only its last column and its last row may step out of that repeat, to keep rule 13.
 - The sea tile doesn't depend on the order of the names, and a repeated name counts once.
 - A moving picture as PPM is its first frame.
 - `play` repeats whatever it shows, so a story or the enter act cuts back to the start at its end.

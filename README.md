@@ -50,6 +50,10 @@ A larger tile has more waves, not larger ones. A whole number of them has to fit
 most sizes they're a little smaller than in the 512 tile, and a little oval. Motifs keep their
 shape. A small tile with many names shrinks its waves until there's one for everyone.
 
+With two or more names, nobody's motif is next to itself in a row or a column, even where tiles
+join. For two names that takes an even number of waves each way. The 512x512 tile is exempt, since
+people have kept it as it is.
+
 At the largest sizes, a few names take 2 seconds, and 50 MB as PPM or 6 MB as SVG. A crowd has
 smaller waves, so there each name takes up to 0.4 MB of SVG and 2 MB of memory.
 
@@ -115,9 +119,12 @@ Proved, unless the program stops with an error:
   other. Each has a wave in a tile of any size, and in every row of motifs in a queue's sea. That a
   repeated name counts once, and that the waves are shared evenly, are only tested.
 - **Joining tiles.** A wave that hangs over one edge is the same person's at the opposite edge.
+  With two or more names, and at any size but 512x512, waves that are side by side or straight above
+  and below are never the same person's, inside a tile or across a join. That the repeat is orderly
+  is only tested.
 - **Wave sizes.** No wave is wider or taller than in the same names' 512 tile. If both sides are 512
-  or more, there are the fewest waves that allow that. How many there are in a smaller tile, or in
-  the 512 tile itself, is only tested.
+  or more, there are the fewest waves that allow that, or for two names the fewest even number each
+  way. How many there are in a smaller tile, or in the 512 tile itself, is only tested.
 - **Tile sizes.** `sea` makes its picture at the size that it reads from `--size`, or 512x512
   without one. Reading that option, and writing the size into the file, are only tested.
 - **Processions.** Everyone enters in exactly one step, and has a wave beyond the sea's first row.
@@ -157,9 +164,11 @@ Tested on examples:
 - The print stays between the banks. Sheets, stories, queues and SVG keep the frames in order.
 - Nobody in a queue is hidden by another, for up to 14 names.
 - Sea tiles match at their edges pixel by pixel and have no holes, for up to 101 names.
-- So do tiles of eleven other sizes and families, with wide, tall and crowded waves, and there
+- So do tiles of twelve other sizes and families, with wide, tall and crowded waves, and there
   everyone's motif is whole, upright, unstretched and uncovered. The numbers of columns and rows
   match a search of every grid, for 100 sizes and 15 families.
+- In three drawn tiles, no motif is next to itself. Waves are shared evenly at every 16th width and
+  height, for up to 12 names, and up to 1536x1536 for 60.
 - A line break in a name is a space in a timetable, and no other character is changed there.
 - Everyone's own motif is whole, upright and uncovered in a 512 tile of up to 256 names, in a
   queue's sea for up to 100, and in the sea that a river has just entered. In a fuller tile each

@@ -13,6 +13,7 @@ test "a family's cloth doesn't depend on order, repeats or capitals" {
 // Numbers of names, and sizes that give them the widest waves, the tallest, nearly round ones,
 // round ones, and more than usual so that everyone has a seat.
 const odd_tiles: List<(Size, Side, Side)> = [
+  (2, 512, 257),
   (3, 512, 342),
   (2, 257, 512),
   (5, 1100, 301),
@@ -128,17 +129,21 @@ test "someone who hasn't gone in isn't found in the tile" {
 // Reads whose motif is on each wave from the drawing itself, a row at a time.
 fn drawn_rows(names: [Text], size: TileSize) -> List<List<Text>> {
   marks = tile(names, 0, size).panels[0].frames[0].marks
-  var found = List<(Int, Int, Text)>()
+  var found = List<(Point, Text)>()
   for name in names {
     for motif in copies_in(marks, River.named(name, 0)) {
-      (x, y) = (whole(motif.at.x), whole(motif.at.y))
-      if 0 <= x < size.width and 0 <= y < size.height { found.push((y, x, name)) }
+      at = motif.at
+      if 0.0 <= at.x < F64(size.width) and 0.0 <= at.y < F64(size.height) { found.push((at, name)) }
     }
   }
 
+  // The motifs in a row are level, but for rounding.
   var rows = Map<Int, List<Text>>()
-  for (y, _, name) in found.sorted() { rows.get_or_insert(y, []).push(name) }
-  rows.values()
+  for (at, name) in found.sorted_by(((at, _)) => at.x) {
+    rows.get_or_insert(found.count(((other, _)) => other.y < at.y - 1.0), []).push(name)
+  }
+
+  rows.entry_list().sorted_by(row => row.key).map(row => row.value)
 }
 
 test "no motif is drawn beside or above itself, even where tiles join" {

@@ -13,6 +13,9 @@ test shape {
   14, 256, 256  => (4, 4)
   17, 256, 256  => (4, 5)
   17, 256, 520  => (3, 6)
+  2, 600, 600   => (6, 6)
+  2, 257, 512   => (4, 4)
+  2, 256, 256   => (2, 2)
 }
 
 // Follows the ticket's words, by trying every grid. Returns the sides of the best one's waves.
@@ -21,6 +24,7 @@ fn modeled_sides(guests: Size, size: TileSize) -> (F64, F64) {
   var best = (0.0, 0.0)
   for columns in 1..=100 {
     for rows in 1..=100 {
+      if guests == 2 and (columns % 2 == 1 or rows % 2 == 1) { continue }
       (width, height) = (F64(size.width) / F64(columns), F64(size.height) / F64(rows))
       if width <= usual and height <= usual and columns * rows >= guests {
         best = max(best, (min(width, height), max(width, height)))
@@ -85,5 +89,18 @@ test "everyone takes turns across and down, even at a join, and has an even shar
 
     fewest = seats.min() else 0
     expect fewest > 0 and seats.all(count => count <= fewest + 1)
+  }
+}
+
+// The whole pattern follows from two steps, so it can't look shuffled.
+test "guests move on by the same step in every row and column, except at the last" {
+  guests = each(2..=12)
+  for seating in seatings_up_to(guests, 2048) {
+    (first, below) = (seating.guest_at(0, 0), seating.guest_at(0, 1))
+    for row in 0..seating.rows - 1 {
+      for column in 0..seating.columns - 1 {
+        expect seating.guest_at(column, row) == (column + row * (below - first)).floor_mod(guests)
+      }
+    }
   }
 }
