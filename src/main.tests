@@ -281,6 +281,46 @@ test "a procession's timetable is printed instead of its picture" with scenarios
   })
 }
 
+test "a name has one river, whichever apostrophe or space was typed" {
+  (plain, pasted) = each(("N'Dri", "N\u{2019}Dri"), ("Nana Akua", "Nana\u{a0}Akua"))
+  picture = sheet.sheet(pasted, 0)
+  is_same = picture.panels == sheet.sheet(plain, 0).panels
+  expect is_same and picture.title == pasted
+}
+
+test "a procession knows a name by any apostrophe or space, and keeps its spelling" with scenarios {
+  with_tool(() => {
+    (words, stdout) = each(
+      (
+        "Ama \"N'Dri\" N\u{2019}Dri --ahead n\u{2018}dri",
+        "0 everyone waits\n32 Ama nods N'Dri ahead\n64 N'Dri enters\n96 Ama enters\n128 the end\n",
+      ),
+      (
+        "Ama 'Nana\u{a0}Akua' O\u{2019}Neil 'nana akua' --ahead 'Nana\u{202f}Akua'",
+        "0 everyone waits\n32 Ama nods Nana\u{a0}Akua ahead\n64 Nana\u{a0}Akua enters\n"
+          + "96 the queue moves up\n128 Ama enters\n160 the queue moves up\n"
+          + "192 O\u{2019}Neil enters\n224 the end\n",
+      ),
+      (
+        "\"N'Dri\" N\u{2bc}Dri 'Nana Akua' 'Nana \u{a0}Akua' 'Nana  Akua'",
+        "0 everyone waits\n32 N'Dri enters\n64 the queue moves up\n96 N\u{2bc}Dri enters\n"
+          + "128 the queue moves up\n160 Nana Akua enters\n192 the queue moves up\n"
+          + "224 Nana \u{a0}Akua enters\n256 the end\n",
+      ),
+    )
+
+    expect run_command("procession {words} --timetable") == CommandResult { stdout }
+  })
+}
+
+test "the first name can't be nodded ahead by another apostrophe" with scenarios {
+  with_tool(() => {
+    message = "--ahead \"N\u{2019}Dri\" is already first in the queue"
+    expect run_command("procession \"N'Dri\" Ama --ahead N\u{2019}Dri --timetable")
+      == CommandResult { exit_code: 2, stderr: "rivers: {message} (see --help)\n" }
+  })
+}
+
 test "a procession moves, unless it's one frame or a PPM" with scenarios {
   with_tool(() => {
     plan = Timetable(["Ama", "Kofi"], ["Kofi"]) catch _ { panic("it's refused") }
