@@ -1,6 +1,6 @@
 // These tests run the real main on a simulated machine.
 import server/scenarios { CommandResult, read_file, read_file_bytes, run_command, write_file }
-import ./pasting { with_every_mark }
+import ./pasting { look_alikes, with_every_mark }
 
 fn with_tool(scene: fn()) { scenarios.run(main, autostart: false, scene) }
 
@@ -158,6 +158,17 @@ test "no command prints anything different for a name with invisible marks" with
     )
     name = each(" Zoe\u{308} ", " ")
     expect run_command("{command} '{with_every_mark(name)}'") == run_command("{command} '{name}'")
+  })
+}
+
+test "a look-alike in a name changes nothing in any picture but its title" with scenarios {
+  with_tool(() => {
+    command = each("sheet", "sea Nab", "queue Nab", "play --act shuffle", "procession --frame 64")
+    pasted = "N{look_alikes.map(pair => { "{pair.0}" }).join("a")}b"
+    plain = "N{look_alikes.map(pair => { "{pair.1}" }).join("a")}b"
+    expected = run_command("{command} \"{plain}\"").stdout
+    is_same = run_command("{command} \"{pasted}\"").stdout == expected.replace(plain, pasted)
+    expect expected.starts_with("<svg ") and is_same
   })
 }
 

@@ -66,6 +66,21 @@ pub proof fn a_mark_changes_no_river(name: Str, pasted: Str, at: Size, mark: Cha
   claim identical(River.named(pasted, seed), River.named(name, seed))
 }
 
+// Putting a curly apostrophe or a no-break space for a plain one leaves a name's river the same.
+pub proof fn a_look_alike_changes_no_river(
+  name: Str,
+  pasted: Str,
+  at: Size,
+  char: Char,
+  seed: Int,
+) {
+  require at < name.char_list().size
+  require (name.char_list()[at], char) is ('\'', '\u{2018}' | '\u{2019}')
+    | (' ', '\u{a0}' | '\u{202f}')
+  require pasted.char_list() == name.char_list()[..at] + [char] + name.char_list()[at + 1..]
+  claim identical(River.named(pasted, seed), River.named(name, seed))
+}
+
 // The river that this one nods ahead. It has the same dyes in other places, so it never looks the
 // same.
 pub fn River.stranger(self) -> River {

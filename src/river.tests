@@ -1,5 +1,5 @@
 // The claims take the library's key and the list of invisible marks on trust, so these test both.
-import ./pasting { pasted_marks, with_every_mark }
+import ./pasting { look_alikes, pasted_marks, typed_plainly, with_every_mark }
 import ./sea
 
 // No character from here on has a case or is a space.
@@ -32,7 +32,7 @@ test "case, accents and spaces at its ends don't make another name, in any scrip
   expect split == [dotless_i]
 }
 
-test "the marks that pasting adds are ignored, and every other character keeps its key" {
+test "pasted marks are ignored, look-alikes are plain, and every other character keeps its key" {
   var changed = List<Char>()
   for code in 0..=0x10ffff {
     char = Char.of(u32(code)) else continue
@@ -41,7 +41,8 @@ test "the marks that pasting adds are ignored, and every other character keeps i
     if key(name) != unicode.name_key(name) { changed.push(char) }
   }
 
-  expect changed == pasted_marks
+  expect changed == (pasted_marks + look_alikes.map(pair => pair.0)).sorted()
+  for (pasted, plain) in look_alikes { expect key("a{pasted}b") == "a{plain}b" }
 }
 
 // These affect their neighbors: spaces are trimmed, accents are reordered and combined, and so are
@@ -49,9 +50,9 @@ test "the marks that pasting adds are ignored, and every other character keeps i
 const touchy_chars: List<Char> =
   " \u{a0}eEßΣ\u{301}\u{323}\u{345}\u{1100}\u{1161}\u{200d}".char_list()
 
-type Keystroke = any_char(Char) | touchy(u8) | mark(u8)
+type Keystroke = any_char(Char) | touchy(u8) | mark(u8) | look_alike(u8)
 
-test "wherever marks stand in a name, it has the key that the rest has always had" (
+test "wherever marks and look-alikes stand, a name has its plain spelling's old key" (
   keystrokes: List<Keystroke>,
 ) {
   var plain = "", pasted = ""
@@ -60,10 +61,11 @@ test "wherever marks stand in a name, it has the key that the rest has always ha
       :any_char(drawn) => drawn
       :touchy(index) => touchy_chars[index % touchy_chars.size]
       :mark(index) => pasted_marks[index % pasted_marks.size]
+      :look_alike(index) => look_alikes[index % look_alikes.size].0
     }
 
     pasted.push_char(char)
-    if not pasted_marks.has(char) { plain.push_char(char) }
+    if not pasted_marks.has(char) { plain.push_char(typed_plainly(char)) }
   }
 
   expect key(plain) == unicode.name_key(plain)
@@ -75,6 +77,9 @@ test "names that are nearly alike have their own rivers" {
     ("René", "Rene"),
     ("Ẹ́bùn", "Ẹ̀bùn"),
     ("Anne-Marie", "Anne Marie"),
+    ("Anne-Marie", "Anne\u{2011}Marie"),
+    ("N'Dri", "N\u{2bc}Dri"),
+    ("Nana Akua", "Nana \u{a0}Akua"),
     ("Ɛsi", "Esi"),
     ("IŞIK", "Işık"),
     ("Ama", "Amma"),
