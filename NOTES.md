@@ -10,8 +10,8 @@ None.
 4. A waiting loop never jumps, even where it starts again.
 5. Sea tiles of any one size join without a seam, both across and down.
 6. Nobody who has gone in is missing from the sea.
-7. A name without the invisible characters below keeps exactly the river that it has always had, and
-   adding them to a name never changes any picture.
+7. A name without the invisible characters below or the look-alikes of rule 14 keeps exactly the
+   river that it has always had. Adding invisible characters to a name never changes any picture.
 8. A saved picture whose file name ends in `.svg` or `.ppm` is in that format.
 9. In a procession, everyone goes in exactly once. In every frame, the sea shows everyone who has
    gone in, with a motif that's whole and uncovered, and nobody who hasn't begun to.
@@ -19,10 +19,12 @@ None.
     one step meets the next. Rules 1 to 3 hold there too.
 11. A sea tile has exactly the size that was asked for.
 12. Without `--size`, or with `--size 512x512`, every picture is byte for byte what it was before
-    there was a `--size`.
+    there was a `--size`, for names without the look-alikes of rule 14.
 13. Except at 512x512, a sea tile of two or more names never has one name on neighboring motif waves,
     even across a join. Neighbors are side by side in a row, or straight above and below in
     successive rows of motifs.
+14. Wherever a name chooses a river or is compared, U+2018 and U+2019 count as the plain apostrophe,
+    and U+00A0 and U+202F as the plain space. Timetables, titles and messages keep them as typed.
 
 ## Other rules
 - A name is treated as if these weren't in it: U+00AD, U+061C, U+200B, U+200E, U+200F, U+202A to

@@ -25,7 +25,9 @@ name the other one. `.png`, `.jpg`, `.jpeg` and `.gif` are refused. Only the nam
 `--out` counts, so with `> sea.ppm`, or a link to such a file, say `--format ppm`.
 
 Case, spaces at its ends and how an accent was typed make no difference to a name's river. Nor do the
-invisible marks that pasting often adds, which NOTES.md lists.
+invisible marks that pasting often adds, which NOTES.md lists. A curly apostrophe (U+2018 or U+2019)
+counts as a plain one, and so does a no-break space (U+00A0 or U+202F), so N’Dri has N'Dri's river.
+Titles, timetables and messages keep them as you typed them.
 
 ## The sheet
 
@@ -91,6 +93,8 @@ minute to open the largest.
 - Lakes don't pile up: the old one soaks away while the next bend deepens. The waiting loop starts
   again without a jump, but doesn't ease to a rest first.
 - Turkish İ and ı aren't matched by case, so IŞIK and Işık are two names, with two rivers.
+- No other look-alikes are joined. The letter ʼ (U+02BC) isn't an apostrophe, each kind of dash is
+  its own character, and two spaces inside a name aren't one.
 - About one pair of names in 1,500 shares a motif and its dyes, as Eve and Ian do, so their sea
   looks like one person's. Try another `--seed`.
 - A tile's motifs shrink as names are added, and a larger tile doesn't enlarge them. Past 256 names
@@ -107,9 +111,10 @@ and seed that you give, and then draws them correctly, is only tested. So no pro
 can be seen, or that a seam can't.
 
 Proved, unless the program stops with an error:
-- **Names.** Spellings that count as one name give the same river for a seed, and adding an
-  invisible mark anywhere never changes it. Which spellings count as one, which characters are those
-  marks, and that a river stays the same from one version to the next are only tested.
+- **Names.** Spellings that count as one name give the same river for a seed. Adding an invisible
+  mark anywhere never changes it, and nor does putting a curly apostrophe or a no-break space for a
+  plain one. Which other spellings count as one, which characters are those marks, and that a river
+  stays the same from one version to the next are only tested.
 - **Flow.** The pattern moves downstream at both the head and the tail in every frame, and at the
   head it ends each loop as it began. Ending that way adds at most an even share of one repeat to
   each frame's movement. Measuring the river's length for this, and that the pattern is slow enough
@@ -161,6 +166,8 @@ Tested on examples:
   eleven whole sheets and every motif, and eleven 512 tiles, a queue and a procession's last frame.
 - No command's output changes when invisible marks are added to a name. A sheet's file name keeps
   letters, digits and the accents and vowel signs on them.
+- A curly apostrophe or a no-break space changes only a picture's title, and `--ahead` and repeats
+  take it for the plain one.
 - The print stays between the banks. Sheets, stories, queues and SVG keep the frames in order.
 - Nobody in a queue is hidden by another, for up to 14 names.
 - Sea tiles match at their edges pixel by pixel and have no holes, for up to 101 names.

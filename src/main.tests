@@ -166,8 +166,9 @@ test "a look-alike in a name changes nothing in any picture but its title" with 
     command = each("sheet", "sea Nab", "queue Nab", "play --act shuffle", "procession --frame 64")
     pasted = "N{look_alikes.map(pair => { "{pair.0}" }).join("a")}b"
     plain = "N{look_alikes.map(pair => { "{pair.1}" }).join("a")}b"
-    expected = run_command("{command} \"{plain}\"").stdout
-    is_same = run_command("{command} \"{pasted}\"").stdout == expected.replace(plain, pasted)
+    in_title = plain.replace("'", "&#39;")
+    expected = run_command("{command} \"{plain}\"").stdout.replace(in_title, pasted)
+    is_same = run_command("{command} \"{pasted}\"").stdout == expected
     expect expected.starts_with("<svg ") and is_same
   })
 }

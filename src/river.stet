@@ -21,15 +21,36 @@ pub data River {
   habit: Habit,
 }
 
-// Names that differ only in invisible marks, in case, in spaces at their ends or in how an accent
-// was typed are the same. The marks go first, since one can shield a space or detach an accent.
+// Phones and word processors put these for a plain apostrophe or space. Any change here changes
+// rivers.
+fn plain_char(char: Char) -> Char {
+  match char {
+    '\u{2018}' | '\u{2019}' => '\''
+    '\u{a0}' | '\u{202f}' => ' '
+    else => char
+  }
+}
+
+fn plain_spelling(name: Str) -> Text {
+  claim if name.char_list().all(char => plain_char(char) == char) { result == name }
+
+  plain = Text.from_chars(name.char_list().map(char => plain_char(char)))
+  proof unicode.utf8_round_trips_text(plain)
+  plain
+}
+
+// Names that differ only in invisible marks, in those look-alikes, in case, in spaces at their ends
+// or in how an accent was typed are the same. The marks go first, since one can shield a space or
+// detach an accent.
 pub fn key(name: Str) -> Text {
-  // People's rivers were made from this key, so a name without marks has to keep it.
-  claim if not name.char_list().any(char => invisible.is_ignored(char)) {
+  // People's rivers were made from this key, so a name without marks or look-alikes has to keep it.
+  claim if not name.char_list().any(char => {
+    invisible.is_ignored(char) or char is '\u{2018}' | '\u{2019}' | '\u{a0}' | '\u{202f}'
+  }) {
     result == unicode.name_key(name)
   }
 
-  unicode.name_key(invisible.strip(name))
+  unicode.name_key(plain_spelling(invisible.strip(name)))
 }
 
 fn pick<T: Copy>(edit rng: Rng, choices: [T]) -> T { choices[rng.below(choices.size)] }
@@ -79,6 +100,16 @@ pub proof fn a_look_alike_changes_no_river(
     | (' ', '\u{a0}' | '\u{202f}')
   require pasted.char_list() == name.char_list()[..at] + [char] + name.char_list()[at + 1..]
   claim identical(River.named(pasted, seed), River.named(name, seed))
+
+  spec chars = name.char_list()
+  prove chars == chars[..at] + [chars[at]] + chars[at + 1..]
+  spec before = chars[..at].filter(c => not invisible.is_ignored(c))
+  spec after = chars[at + 1..].filter(c => not invisible.is_ignored(c))
+  prove invisible.strip(name).char_list() == before + [chars[at]] + after
+  prove invisible.strip(pasted).char_list() == before + [char] + after
+  prove invisible.strip(name).char_list().map(c => plain_char(c))
+    == invisible.strip(pasted).char_list().map(c => plain_char(c))
+  prove plain_spelling(invisible.strip(name)) == plain_spelling(invisible.strip(pasted))
 }
 
 // The river that this one nods ahead. It has the same dyes in other places, so it never looks the
