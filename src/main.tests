@@ -268,6 +268,24 @@ test "all exits with 1 if any one of its pictures can't be saved" with scenarios
   })
 }
 
+fn leftover_lines(files: [Text]) -> Text {
+  files.map(file => { "rivers: \"family/{file}\" isn't from this run\n" }).join("")
+}
+
+test "all names the sheets that an earlier run left, and keeps them" with scenarios {
+  with_tool(() => {
+    for file in ["1-ama.svg", "2-kofi.svg", "sea.svg", "queue.svg", "notes.txt"] {
+      write_file("family/{file}", "from before\n")
+    }
+
+    expect run_command("all Kofi Ama --seed 7 --out family")
+      == CommandResult { stderr: leftover_lines(["1-ama.svg", "2-kofi.svg"]) }
+    for file in ["1-ama.svg", "2-kofi.svg", "notes.txt"] {
+      expect read_file("family/{file}") == "from before\n"
+    }
+  })
+}
+
 test "a procession's timetable is printed instead of its picture" with scenarios {
   with_tool(() => {
     (words, stdout) = each(
