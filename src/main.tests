@@ -1,5 +1,8 @@
 // These tests run the real main on a simulated machine.
-import server/scenarios { CommandResult, read_file, read_file_bytes, run_command, write_file }
+import file_details
+import server/scenarios {
+  CommandResult, main_host, read_file, read_file_bytes, run_command, write_file,
+}
 import ./pasting { look_alikes, with_every_mark }
 
 fn with_tool(scene: fn()) { scenarios.run(main, autostart: false, scene) }
@@ -283,6 +286,102 @@ test "all names the sheets that an earlier run left, and keeps them" with scenar
     for file in ["1-ama.svg", "2-kofi.svg", "notes.txt"] {
       expect read_file("family/{file}") == "from before\n"
     }
+  })
+}
+
+test "after any two runs of all, each sheet is the second's or is named" with scenarios {
+  with_tool(() => {
+    expect run_command("all Ama Zoë -o family") == CommandResult {}
+    second = each("Ama Zoë -s 7", "Zoë Ama", "Ama", "Ama Esi")
+    expect run_command("all {second} -o fresh") == CommandResult {}
+    result = run_command("all {second} -o family")
+    stale = io.list_names("family").filter(file => {
+      read_file_bytes("family/{file}") != read_file_bytes("fresh/{file}")
+    })
+
+    expect result == CommandResult { stderr: leftover_lines(stale) }
+  })
+}
+
+// How a file's name may start, and whether a leftover's does.
+const file_starts: List<(Text, Bool)> = [
+  ("1-", true),
+  ("1-Ama", true),
+  ("01-ama", true),
+  ("2-ama", true),
+  ("0--", true),
+  ("3-a-b.txt", true),
+  ("{"9".repeat(200)}-प्रिया", true),
+  ("", false),
+  ("1", false),
+  ("-ama", false),
+  ("-1-ama", false),
+  ("+1-ama", false),
+  (" 1-ama", false),
+  (".1-ama", false),
+  ("1a-ama", false),
+  ("1_ama", false),
+  ("1\u{2013}ama", false),
+  ("\u{661}-ama", false),
+  ("old/1-ama", false),
+]
+
+test "a leftover has digits, a dash and this run's ending, and is never changed" with scenarios {
+  with_tool(() => {
+    format = each(Format.all)
+    var planted = List<Text>(), leftovers = List<Text>()
+    for (start, is_numbered) in file_starts {
+      for ending in [".svg", ".ppm", ".SVG", ".svg.bak", "_svg", "_ppm"] {
+        planted.push(start + ending)
+        if is_numbered and ending == ".{format.name}" { leftovers.push(start + ending) }
+      }
+    }
+
+    for file in planted { write_file("family/{file}", "kept") }
+    expect run_command("all Ama -f {format.name} -o family")
+      == CommandResult { stderr: leftover_lines(leftovers.sorted()) }
+    expect planted.all(file => read_file("family/{file}") == "kept")
+  })
+}
+
+test "a folder or a link is a leftover too, and each takes one line" with scenarios {
+  with_tool(() => {
+    write_file("family/2-folder.svg/3-inside.svg", "kept")
+    file_details.make_symlink("1-ama.svg", "family/4-link.svg")
+    file_details.make_symlink("gone", "family/5-broken.svg")
+    write_file("family/6-a\nb.svg", "kept")
+    leftovers: List<Text> = ["2-folder.svg", "4-link.svg", "5-broken.svg", "6-a\\nb.svg"]
+    expect run_command("all Ama -o family") == CommandResult { stderr: leftover_lines(leftovers) }
+  })
+}
+
+test "a sheet that was just saved isn't a leftover, however the disk spells it" with scenarios {
+  with_tool(() => {
+    main_host().edit_disk(disk => { disk.ignores_case = true })
+    write_file("family/1-ZOE\u{308}.svg", "replaced")
+    write_file("family/2-zoë.svg", "kept")
+    expect run_command("all Zoë -o family")
+      == CommandResult { stderr: leftover_lines(["2-zoë.svg"]) }
+    expect format_of_file("family/1-ZOE\u{308}.svg") == :svg
+  })
+}
+
+test "all says so if it can't list its folder, and still succeeds" with scenarios {
+  with_tool(() => {
+    write_file("family/2-kofi.svg", "kept")
+    file_details.chmod("family", 0o300)
+    stderr = "rivers: can't list the folder to look for leftovers: \"family\": access is denied\n"
+    expect run_command("all Ama -o family") == CommandResult { stderr }
+    expect format_of_file("family/queue.svg") == :svg
+  })
+}
+
+test "all names no leftover unless everything was saved" with scenarios {
+  with_tool(() => {
+    write_file("family/2-kofi.svg", "kept")
+    write_file("family/queue.svg/keep", "")
+    expect run_command("all Ama -o family")
+      == CommandResult { exit_code: 1, stderr: "rivers: \"family/queue.svg\": it's a folder\n" }
   })
 }
 
