@@ -83,5 +83,10 @@ None.
   for anything but a letter, a digit or a combining mark that follows a character that was kept.
   Combining marks count toward the 50. It replaces files that have the same names, and leaves any
   others, such as an earlier family's sheets. If a save fails it stops, and keeps what it has saved.
+- Once everything is saved, `all` names each leftover on a line of standard error, or says that it
+  can't list the folder, and exits with 0. A leftover is any file, folder or link directly in the
+  folder that this run didn't save, whose name starts with ASCII digits and a dash and has this
+  run's ending, in small letters. It's never removed or changed. A sheet that was just saved is no
+  leftover, even on a disk that lists it in another case or with its accents apart.
 - A wrong command line exits with 2, and a picture that can't be written with 1. A closed pipe, as
   after `| head`, ends it quietly with 141.

@@ -24,6 +24,10 @@ If `--out` is a file that ends in `.svg` or `.ppm`, that chooses the format, and
 name the other one. `.png`, `.jpg`, `.jpeg` and `.gif` are refused. Only the name that's given to
 `--out` counts, so with `> sea.ppm`, or a link to such a file, say `--format ppm`.
 
+`all` replaces its own files and removes nothing. If the folder has other numbered sheets in the
+same format, such as `1-ama.svg` from a run in another order, it names each on standard error as not
+from this run. It says so too if it can't list the folder. Neither is a failure.
+
 Case, spaces at its ends and how an accent was typed make no difference to a name's river. Nor do the
 invisible marks that pasting often adds, which NOTES.md lists. A curly apostrophe (U+2018 or U+2019)
 counts as a plain one, and so does a no-break space (U+00A0 or U+202F), so N’Dri has N'Dri's river.
@@ -139,7 +143,9 @@ Proved, unless the program stops with an error:
   `.svg`, or SVG for `.ppm`, or either for `.png`, `.jpg`, `.jpeg` or `.gif`. That the file then
   holds the format that was picked, and that other endings are accepted, are only tested.
 - **Saving everything.** `all` only succeeds after one save for each name and two more, none of
-  which failed. That each picture goes in its own file, in the right format, is only tested.
+  which failed. It never removes or renames a file, and looking for leftovers never makes it fail.
+  That each picture goes in its own file, in the right format, and that the leftovers are named and
+  not saved over, are only tested.
 
 The compiler checks that drawing and encoding use no clock, file or outside source of chance.
 Indexes, sums and shapes that aren't finite are checked at run time, and a bad one stops the

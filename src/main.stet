@@ -108,20 +108,61 @@ fn sheet_file_stem(place: Size, name: Str) -> Text {
   stem
 }
 
+fn looks_like_sheet(file: Str, format: Format) -> Bool {
+  (place, some(rest)) = file.cut('-') else return false
+  not place.is_empty()
+    and place.bytes.all(byte => byte.is_digit())
+    and rest.ends_with(".{format.name}")
+}
+
+// Returns the files in a listing that could pass for the sheets that were just saved.
+fn leftovers(listed: [Text], sheets: [Text], format: Format) -> List<Text> {
+  (present, saved) = (Set.of(listed), Set.of(sheets))
+
+  // Some disks list a file in another case, or with its accents apart, than it was saved with.
+  respelled =
+    Set.of(sheets.filter(file => not present.has(file)).map(file => unicode.name_key(file)))
+  listed.filter(file => {
+    looks_like_sheet(file, format)
+      and not saved.has(file)
+      and not respelled.has(unicode.name_key(file))
+  })
+}
+
+fn report_leftovers(folder: Path, sheets: [Text], format: Format) {
+  claim succeeds
+
+  listed = io.list_names(folder) catch e {
+    Log.line("rivers: can't list the folder to look for leftovers: {e}")
+    return
+  }
+
+  for file in leftovers(listed, sheets, format) {
+    path: Path = "{folder}/{file}"
+    Log.line("rivers: {quoted_line(path.display())} isn't from this run")
+  }
+}
+
 fn save_all(folder: Path, names: Names, seed: Int, format: Format) {
   // It only succeeds once it has saved a sheet for each name, the sea and the queue.
   claim if succeeds {
     io.save.calls.size == names.size + 2 and not io.save failed _
   }
 
+  // It has no way to remove or rename a file, or to change one but by those saves.
+  claim never uses files except [io.make_folders, io.save, io.list_names]
+
   io.make_folders(folder)
+  var sheets = List<Text>()
   for place, name in names {
     file = "{sheet_file_stem(place, name)}.{format.name}"
     io.save("{folder}/{file}", encode(sheet.sheet(name, seed), format))
+    sheets.push(file)
   }
 
   io.save("{folder}/sea.{format.name}", encode(sea.tile(names, seed), format))
   io.save("{folder}/queue.{format.name}", encode(scenes.queue(names, seed), format))
+  report_leftovers(folder, sheets, format)
 }
 
 fn parse_size(text: Str) -> TileSize? {

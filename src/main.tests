@@ -350,7 +350,7 @@ test "a folder or a link is a leftover too, and each takes one line" with scenar
     file_details.make_symlink("1-ama.svg", "family/4-link.svg")
     file_details.make_symlink("gone", "family/5-broken.svg")
     write_file("family/6-a\nb.svg", "kept")
-    leftovers: List<Text> = ["2-folder.svg", "4-link.svg", "5-broken.svg", "6-a\\nb.svg"]
+    leftovers: List<Text> = ["2-folder.svg", "4-link.svg", "5-broken.svg", "6-a\\x0ab.svg"]
     expect run_command("all Ama -o family") == CommandResult { stderr: leftover_lines(leftovers) }
   })
 }

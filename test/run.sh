@@ -29,6 +29,11 @@ cmp pasted/1-kofi.ppm family/2-kofi.ppm
 test -f pasted/2-adébáyọ̀.ppm
 test -f pasted/3-प्रिया.ppm
 
+# A second run names the sheets that it didn't save, and leaves them as they were.
+"$PROGRAM" all Kofi --format ppm --out family 2> error
+printf 'rivers: "family/%s.ppm" isn'\''t from this run\n' 1-ama 2-kofi 3-esi | cmp - error
+cmp family/1-kofi.ppm family/2-kofi.ppm
+
 # The optimized program draws the river that src/known_rivers.tests records, and so does its PPM.
 test "$("$PROGRAM" sheet Ama | sha256sum | cut -c 1-16)" = da0e42681bb24c3d
 test "$(sha256sum < family/1-ama.ppm | cut -c 1-16)" = 7a3dbd19b0d4bb54
