@@ -2,6 +2,7 @@ import ./drawing { color }
 import ./ppm
 import ./sea_search { copies_in, is_near_color, missing_from }
 import ./seating { Side }
+import ./svg
 
 fn names_of(count: Size) -> List<Text> { List.filled_by(count, index => "guest {index}") }
 
@@ -193,4 +194,21 @@ test "the crackle reaches every part of a large tile, as densely as in the usual
   }
 
   expect veins.values().sum() == 8 * 128 and veins.all((_, count) => 64 < count < 192)
+}
+
+const readme: Str = embed "../README.md"
+
+// Returns the figure in MB that comes just before these words in README.md's section on the sea.
+fn readme_bytes(words: Str) -> F64 {
+  section = readme.cut_text("## The sea").1 else panic("README.md has a section on the sea")
+  before = section.words().list().join(" ").cut_text(" MB {words}").0.cut_last(' ').1
+  1e6 * (before?.to_float() else panic("README.md gives a figure"))
+}
+
+// Oval waves take more to write than round ones.
+const heaviest_size = TileSize { width: 4096, height: 4095 }
+
+test "a large sea is no larger than README.md says" {
+  names: List<Text> = ["Ama", "Kofi", "Esi", "Yaw", "Abena", "Kwame"]
+  expect F64(svg.encode(tile(names, 0, heaviest_size)).size) <= readme_bytes("as SVG")
 }
