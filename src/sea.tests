@@ -212,3 +212,29 @@ test "a large sea is no larger than README.md says" {
   names: List<Text> = ["Ama", "Kofi", "Esi", "Yaw", "Abena", "Kwame"]
   expect F64(svg.encode(tile(names, 0, heaviest_size)).size) <= readme_bytes("as SVG")
 }
+
+fn svg_bytes(guests: [River], size: TileSize) -> F64 {
+  extent = Extent { width: size.width, height: size.height }
+  panel = Panel { extent, frames: [tile_drawing(guests, 0, size)] }
+  F64(svg.encode(Picture { title: "The sea", extent, panels: [panel] }).size)
+}
+
+fn busiest_river() -> River {
+  rivers = motifs.Motif.all.flat_map(motif => {
+    List.filled_by(4, extra => River { ..River.named("Ama", 0), motif, petals: 5 + extra })
+  })
+
+  rivers.max_by(guest => svg_bytes([guest], TileSize {})) else panic("there are motifs")
+}
+
+// Whether a tile has other waves for this many guests than for one fewer.
+fn changes_waves(count: Size) -> Bool {
+  count == 1
+    or Seating.new(count, heaviest_size).columns != Seating.new(count - 1, heaviest_size).columns
+}
+
+test "README.md's figures hold for any family, even if all have the busiest motif" {
+  count = each(List.filled_by(40, index => index + 1).filter(n => n == 21 or changes_waves(n)))
+  most = if count <= 20 { readme_bytes("as SVG") } else { F64(count) * readme_bytes("of SVG") }
+  expect svg_bytes(List.filled(count, busiest_river()), heaviest_size) <= most
+}
