@@ -45,7 +45,7 @@ starts from the same frame, so any act can follow one that loops.
 | nod | 7-9 | 24 | yes | It makes room for a smaller river, and nods it ahead |
 | enter | 10-11 | 16 | no | It stretches into the sea with its eyes closed, and its motif spreads |
 
-A sheet is about 4 MB as SVG. A queue takes about 1.5 MB of file and 7 MB of memory for each name.
+A sheet is 4 to 6 MB as SVG. A queue takes about 1.5 MB of file and 7 MB of memory for each name.
 
 ## The sea
 
@@ -60,8 +60,9 @@ With two or more names, nobody's motif is next to itself in a row or a column, e
 join. For two names that takes an even number of waves each way. The 512x512 tile is exempt, since
 people have kept it as it is.
 
-At the largest sizes, a few names take 2 seconds, and 50 MB as PPM or 6 MB as SVG. A crowd has
-smaller waves, so there each name takes up to 0.4 MB of SVG and 2 MB of memory.
+At the largest sizes, up to 20 names take about 2 seconds and 160 MB of memory, and the file is
+50 MB as PPM or at most 20 MB as SVG. A crowd has smaller waves, so past 20 names each takes up to
+0.8 MB of SVG, and adds about 2 MB of memory.
 
 ## The procession
 
@@ -194,5 +195,6 @@ Tested on examples:
 - In the last frame, for each number of names, all 36 dyed waves are whole, and nobody has more than
   twice as many as anyone else.
 - A procession's SVG is under 8 MB a name, in the busiest cloth.
+- A 4096x4095 sea's SVG is within the figures above, for up to 40 names with the busiest motif.
 
 Pixels are checked as the PPM painter paints them. No test opens an SVG in a browser.
