@@ -149,7 +149,6 @@ proof fn turns_differ(guests: Size, step: Size, seats: Size, at: Int) {
   claim turn(guests, step, seats, seat) != turn(guests, step, seats, next)
 
   prove next == if seat == seats - 1 { 0 } else { seat + 1 }
-  prove (seat + 1) * step % guests == (seat * step % guests + step) % guests
 }
 
 proof fn sums_differ(guests: Size, one: Size, other: Size, added: Size) {
@@ -176,8 +175,8 @@ pub proof fn neighbors_differ(guests: Size, size: TileSize, column: i32, row: i3
   sums_differ(guests, down, turn(guests, step, rows, (Int(row) + 1).floor_mod(rows)), across)
 }
 
-// A shore shows too few rows for a tile's plan, so there every row seats everyone in turn. As in a
-// tile, each row starts one seat further on.
+// A shore shows too few rows for a tile's plan, so there every row seats everyone in turn. As in
+// the usual tile, each row starts one seat further on.
 pub fn guest_on_shore(guests: Size, column: Size, row: Size) -> Size {
   require guests > 0
   claim result < guests
