@@ -189,8 +189,9 @@ test "all saves the same files for a name with invisible marks" with scenarios {
 
 test "a picture that can't be saved exits with 1" with scenarios {
   with_tool(() => {
-    expect run_command("sea Ama -o no/sea.svg")
-      == CommandResult { exit_code: 1, stderr: "rivers: \"no/sea.svg\": no such file or folder\n" }
+    (command, file) = each(("sea Ama -o", "no/sea.svg"), ("sheet Ama --out", "missing/ama.svg"))
+    expect run_command("{command} {file}")
+      == CommandResult { exit_code: 1, stderr: "rivers: \"{file}\": no such file or folder\n" }
   })
 }
 
@@ -199,6 +200,28 @@ test "each command draws its own picture, from the seed that's given" with scena
     expect run_command("sheet Ama -s 4").stdout == svg.encode(sheet.sheet("Ama", 4))
     expect run_command("queue Ama -s 4").stdout == svg.encode(scenes.queue(["Ama"], 4))
     expect run_command("play Ama --act nod -s 4").stdout == svg.encode(scenes.play("Ama", 4, :nod))
+  })
+}
+
+test "one act is saved as an SVG that loops through its frames" with scenarios {
+  with_tool(() => {
+    expect run_command("play Ama --act nod --seed -3 --out nod.svg") == CommandResult {}
+    saved = read_file("nod.svg") else ""
+    expect saved == svg.encode(scenes.play("Ama", -3, :nod))
+    expect saved.count("dur='2.4s' repeatCount='indefinite'") == 24
+  })
+}
+
+fn expect_whole_ppm(path: Str, width: Size, height: Size) {
+  bytes = read_file_bytes(path) else []
+  header = "P6\n{width} {height}\n255\n"
+  expect bytes.starts_with(header) and bytes.size == header.size + width * height * 3
+}
+
+test "a queue of five is saved in two lanes" with scenarios {
+  with_tool(() => {
+    expect run_command("queue Ama Kofi Esi Yaw Abena --out queue.ppm") == CommandResult {}
+    expect_whole_ppm("queue.ppm", 1368, 576)
   })
 }
 
@@ -286,6 +309,16 @@ test "all names the sheets that an earlier run left, and keeps them" with scenar
     for file in ["1-ama.svg", "2-kofi.svg", "notes.txt"] {
       expect read_file("family/{file}") == "from before\n"
     }
+  })
+}
+
+test "a sheet in the other format is no leftover, and is kept too" with scenarios {
+  with_tool(() => {
+    files = ["family/2-kofi.ppm", "family/3-esi.svg"]
+    for file in files { write_file(file, "from before\n") }
+    expect run_command("all Ama --format ppm --out family")
+      == CommandResult { stderr: leftover_lines(["2-kofi.ppm"]) }
+    expect files.all(file => read_file(file) == "from before\n")
   })
 }
 
@@ -404,6 +437,11 @@ test "a procession's timetable is printed instead of its picture" with scenarios
         "0 everyone waits\n32 Nana Akua nods Kofi Mensah ahead\n64 Kofi Mensah enters\n"
           + "96 Nana Akua enters\n128 the end\n",
       ),
+      (
+        "IŞIK Işık Straße STRASSE --ahead strasse",
+        "0 everyone waits\n32 IŞIK enters\n64 the queue moves up\n96 Işık nods Straße ahead\n"
+          + "128 Straße enters\n160 Işık enters\n192 the end\n",
+      ),
     )
 
     expect run_command("procession {words} --timetable") == CommandResult { stdout }
@@ -482,9 +520,11 @@ test "a procession that's refused says why, and writes nothing" with scenarios {
       ("Ama Kofi Esi --frame 99999999999999999999", no_frame),
       ("Ama Kofi Ama --ahead Ama", "--ahead Ama is already first in the queue"),
       ("Ama Kofi --ahead Zoë --out card.svg", "--ahead \"Zoë\" isn't in the queue"),
+      ("Ama Kofi --ahead Esi --out card.svg", "--ahead Esi isn't in the queue"),
       ("{thirteen} --timetable", "a procession has at most 12 different names"),
       ("{thirteen} --out card.svg", "a procession has at most 12 different names"),
       ("Ama --timetable --frame 0", alone),
+      ("Ama Kofi --timetable --frame 0", alone),
       ("Ama --timetable --format svg", alone),
       ("Ama --timetable --out card.svg", alone),
     )
@@ -506,9 +546,10 @@ test "no other command takes a procession's options" with scenarios {
 test "a sea is saved at the size that's asked for, in either format" with scenarios {
   with_tool(() => {
     expect run_command("sea Ama Kofi Esi --size 1024x512 --out banner.ppm") == CommandResult {}
-    banner = read_file_bytes("banner.ppm") else []
-    header = "P6\n1024 512\n255\n"
-    expect banner.starts_with(header) and banner.size == header.size + 1024 * 512 * 3
+    expect_whole_ppm("banner.ppm", 1024, 512)
+
+    expect run_command("sea Ama Kofi --size 0300x0400 --format ppm --out cloth") == CommandResult {}
+    expect_whole_ppm("cloth", 300, 400)
 
     expect run_command("sea Ama Kofi --seed 7 --size 512x4096 --out strip.svg") == CommandResult {}
     strip = read_file("strip.svg") else ""
