@@ -5,9 +5,9 @@ import system
 import unicode
 import ./acts { Act }
 import ./drawing { Picture }
+import ./naming { Name, Names }
 import ./ppm
 import ./procession
-import ./river
 import ./scenes
 import ./sea
 import ./seating { Side, TileSize, longest_side, shortest_side }
@@ -56,8 +56,6 @@ data Procession {
 Procession is cli.Cli { ahead as "--ahead NAME", frame as "--frame N" }
 
 type Format = svg | ppm
-type Name = Text where not river.key(it).is_empty(), "can't be blank"
-type Names = List<Name> where it.size > 0
 
 Options is cli.Cli {
   seed as "-s --seed N", format as "-f --format", out as "-o --out PATH", command as "COMMAND"
@@ -99,7 +97,7 @@ fn is_combining_mark(char: Char) -> Bool {
 // digits, with the accents and vowel signs that sit on them.
 fn sheet_file_stem(place: Size, name: Str) -> Text {
   var stem = "{place + 1}-", is_kept = false
-  for char in river.key(name).char_list().first_items(most_chars_in_file_name) {
+  for char in naming.key(name).char_list().first_items(most_chars_in_file_name) {
     // A mark goes the same way as the character before it.
     if not is_combining_mark(char) { is_kept = unicode.is_letter(char) or unicode.is_digit(char) }
     stem.push_char(if is_kept { char } else { '_' })

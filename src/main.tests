@@ -3,6 +3,7 @@ import file_details
 import server/scenarios {
   CommandResult, main_host, read_file, read_file_bytes, run_command, write_file,
 }
+import ./naming
 import ./pasting { look_alikes, with_every_mark }
 
 fn with_tool(scene: fn()) { scenarios.run(main, autostart: false, scene) }
@@ -237,7 +238,7 @@ fn is_spelling(chars: [Char], at: Size) -> Bool {
 }
 
 fn expected_stem(name: Str) -> Text {
-  chars = river.key(name).char_list()
+  chars = naming.key(name).char_list()
   kept =
     List.filled_by(min(chars.size, 50), at => if is_spelling(chars, at) { chars[at] } else { '_' })
   "1-{Text.from_chars(kept)}"

@@ -6,6 +6,7 @@ import ./drawing { Color, Drawing, Extent, Panel, Picture }
 import ./dyes { cream, deep_blue, indigo, mid_blue, pale_blue }
 import ./geometry { Placement, Point, heading, oval, point, whole }
 import ./motifs { dot }
+import ./naming
 import ./river { River }
 import ./seating { Seating, TileSize, guest_on_shore, usual_side }
 
@@ -82,8 +83,8 @@ pub fn family(names: [Text], seed: Int) -> List<River> {
     any name in names { identical(guest, River.named(name, seed)) }
   }
 
-  var sorted = names.sorted_by(name => river.key(name))
-  sorted.dedup_by(name => river.key(name))
+  var sorted = names.sorted_by(name => naming.key(name))
+  sorted.dedup_by(name => naming.key(name))
   prove every name in sorted { names.has(name) }  // This keeps the proof's search short.
   sorted.map(name => River.named(name, seed))
 }

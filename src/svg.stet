@@ -2,7 +2,7 @@
 import markup
 import ./drawing { Color, Cutout, Drawing, Extent, Mark, Panel, Picture, frames_per_second }
 import ./geometry { Point, whole }
-import ./invisible
+import ./naming
 
 // Paths are written in whole tenths of a pixel, which keeps the files small.
 const units_per_pixel = 10
@@ -113,7 +113,7 @@ fn cutouts_element(cutouts: [Cutout], extent: Extent) -> Text {
 // control characters, or the two non-characters here.
 fn title_element(title: Str) -> Html {
   var text = ""
-  for char in invisible.strip(title).chars {
+  for char in naming.without_marks(title).chars {
     is_forbidden = char < ' ' or char is '\u{fffe}' | '\u{ffff}'
     text.push_char(if is_forbidden { '\u{fffd}' } else { char })
   }

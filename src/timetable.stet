@@ -1,8 +1,6 @@
 // Decides who does what in each step of a procession. Guests are numbered from 0, in the order
 // that they first stood, and so are places, from the sea backward.
-import unicode
-import ./invisible
-import ./river
+import ./naming { key, spelling }
 
 pub const frames_per_step = 32
 pub const most_guests = 12
@@ -46,20 +44,18 @@ pub type Refusal = too_many | not_in_queue(name: Text) | already_first(name: Tex
 // There's a name for each guest.
 pub type Timetable { pub readonly names: List<Text>, pub readonly steps: List<Step> }
 
-fn spelling(name: Str) -> Text { unicode.trim(invisible.strip(name)) }
-
 pub fn Timetable.new(names: [Text], ahead: [Text]) -> Timetable {
   require names.size > 0
 
   var keys = Set<Text>(), guests = List<Text>()
   for name in names {
-    if keys.add(river.key(name)) { guests.push(spelling(name)) }
+    if keys.add(key(name)) { guests.push(spelling(name)) }
   }
 
   if guests.size > most_guests { fail Refusal.too_many }
   var goes_ahead = List.filled(guests.size, false)
   for name in ahead {
-    guest = keys.keys().find(river.key(name)) else fail Refusal.not_in_queue(spelling(name))
+    guest = keys.keys().find(key(name)) else fail Refusal.not_in_queue(spelling(name))
     if guest == 0 { fail Refusal.already_first(spelling(name)) }
     goes_ahead[guest] = true
   }
