@@ -3,10 +3,8 @@ import file_details
 import server/scenarios {
   CommandResult, main_host, read_file, read_file_bytes, run_command, write_file,
 }
+import ./commands { with_tool }
 import ./naming
-import ./pasting { look_alikes, with_every_mark }
-
-fn with_tool(scene: fn()) { scenarios.run(main, autostart: false, scene) }
 
 test "a picture is printed as SVG, or saved in the format that's asked for" with scenarios {
   with_tool(() => {
@@ -116,75 +114,6 @@ test "a wrong command line exits with 2" with scenarios {
     result =
       run_command(each("", "all Ama", "sea", "sea ' '", "sea Ama -f png", "sea Ama --seed x"))
     expect result.exit_code == 2 and result.stdout == ""
-  })
-}
-
-test "a name of nothing but spaces is refused, whatever kind they are" with scenarios {
-  with_tool(() => {
-    expect run_command("sea Ama '{each("", "\t", "\u{a0}", "\u{3000} ")}'")
-      == CommandResult { exit_code: 2, stderr: "rivers: NAMES: can't be blank (see --help)\n" }
-  })
-}
-
-test "a pasted name gets the plain name's river" with scenarios {
-  with_tool(() => {
-    pasted = each("\u{feff}Ama", "\u{202a}Ama\u{202c}")
-    expect run_command("sea '{pasted}'") == run_command("sea Ama")
-  })
-}
-
-test "a name of nothing but invisible characters and spaces is refused" with scenarios {
-  with_tool(() => {
-    expect run_command("sea Kofi '{each("\u{200e}", "\u{202a} \u{202c}")}' --out sea.svg")
-      == CommandResult { exit_code: 2, stderr: "rivers: NAMES: can't be blank (see --help)\n" }
-    expect read_file_bytes("sea.svg") is none
-  })
-}
-
-test "a pasted name's sheet has the plain name's file" with scenarios {
-  with_tool(() => {
-    write_file("family/1-ama.svg/keep.txt", "in the way\n")
-    expect run_command("all '\u{feff} A\u{ad}ma\u{200e}' --out family")
-      == CommandResult { exit_code: 1, stderr: "rivers: \"family/1-ama.svg\": it's a folder\n" }
-  })
-}
-
-// Pictures are compared byte for byte, so this covers their titles too.
-test "no command prints anything different for a name with invisible marks" with scenarios {
-  with_tool(() => {
-    command = each(
-      "sheet",
-      "sea Zoë",
-      "queue Kofi",
-      "play --act shuffle",
-      "procession Kofi --frame 70",
-      "procession Kofi Zoë --timetable --ahead",
-    )
-    name = each(" Zoe\u{308} ", " ")
-    expect run_command("{command} '{with_every_mark(name)}'") == run_command("{command} '{name}'")
-  })
-}
-
-test "a look-alike in a name changes nothing in any picture but its title" with scenarios {
-  with_tool(() => {
-    command = each("sheet", "sea Nab", "queue Nab", "play --act shuffle", "procession --frame 64")
-    pasted = "N{look_alikes.map(pair => { "{pair.0}" }).join("a")}b"
-    plain = "N{look_alikes.map(pair => { "{pair.1}" }).join("a")}b"
-    in_title = plain.replace("'", "&#39;")
-    expected = run_command("{command} \"{plain}\"").stdout.replace(in_title, pasted)
-    is_same = run_command("{command} \"{pasted}\"").stdout == expected
-    expect expected.starts_with("<svg ") and is_same
-  })
-}
-
-test "all saves the same files for a name with invisible marks" with scenarios {
-  with_tool(() => {
-    expect run_command("all ' Zoe\u{308}' -o plain") == CommandResult {}
-    expect run_command("all '{with_every_mark(" Zoe\u{308}")}' -o pasted") == CommandResult {}
-    for file in ["1-zoë.svg", "sea.svg", "queue.svg"] {
-      plain = read_file_bytes("plain/{file}")
-      expect plain is not none and read_file_bytes("pasted/{file}") == plain
-    }
   })
 }
 
@@ -446,46 +375,6 @@ test "a procession's timetable is printed instead of its picture" with scenarios
     )
 
     expect run_command("procession {words} --timetable") == CommandResult { stdout }
-  })
-}
-
-test "a name has one river, whichever apostrophe or space was typed" {
-  (plain, pasted) = each(("N'Dri", "N\u{2019}Dri"), ("Nana Akua", "Nana\u{a0}Akua"))
-  picture = sheet.sheet(pasted, 0)
-  is_same = picture.panels == sheet.sheet(plain, 0).panels
-  expect is_same and picture.title == pasted
-}
-
-test "a procession knows a name by any apostrophe or space, and keeps its spelling" with scenarios {
-  with_tool(() => {
-    (words, stdout) = each(
-      (
-        "Ama \"N'Dri\" N\u{2019}Dri --ahead n\u{2018}dri",
-        "0 everyone waits\n32 Ama nods N'Dri ahead\n64 N'Dri enters\n96 Ama enters\n128 the end\n",
-      ),
-      (
-        "Ama 'Nana\u{a0}Akua' O\u{2019}Neil 'nana akua' --ahead 'Nana\u{202f}Akua'",
-        "0 everyone waits\n32 Ama nods Nana\u{a0}Akua ahead\n64 Nana\u{a0}Akua enters\n"
-          + "96 the queue moves up\n128 Ama enters\n160 the queue moves up\n"
-          + "192 O\u{2019}Neil enters\n224 the end\n",
-      ),
-      (
-        "\"N'Dri\" N\u{2bc}Dri 'Nana Akua' 'Nana \u{a0}Akua' 'Nana  Akua'",
-        "0 everyone waits\n32 N'Dri enters\n64 the queue moves up\n96 N\u{2bc}Dri enters\n"
-          + "128 the queue moves up\n160 Nana Akua enters\n192 the queue moves up\n"
-          + "224 Nana \u{a0}Akua enters\n256 the end\n",
-      ),
-    )
-
-    expect run_command("procession {words} --timetable") == CommandResult { stdout }
-  })
-}
-
-test "the first name can't be nodded ahead by another apostrophe" with scenarios {
-  with_tool(() => {
-    message = "--ahead \"N\u{2019}Dri\" is already first in the queue"
-    expect run_command("procession \"N'Dri\" Ama --ahead N\u{2019}Dri --timetable")
-      == CommandResult { exit_code: 2, stderr: "rivers: {message} (see --help)\n" }
   })
 }
 
