@@ -103,13 +103,6 @@ test "a name of nothing but invisible characters and spaces is refused" with sce
   })
 }
 
-test "a pasted name gets the plain name's river" with scenarios {
-  with_tool(() => {
-    pasted = each("\u{feff}Ama", "\u{202a}Ama\u{202c}")
-    expect run_command("sea '{pasted}'") == run_command("sea Ama")
-  })
-}
-
 // Pictures are compared byte for byte, so this covers their titles too.
 test "no command prints anything different for a name with invisible marks" with scenarios {
   with_tool(() => {
