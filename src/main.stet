@@ -1,17 +1,16 @@
 // The command line: its options, which picture each command makes, and where that goes.
 import cli
 import io
-import system
 import ./acts { Act }
+import ./drawing { Picture }
 import ./folder { save_all }
 import ./format { Format, encode }
 import ./naming { Name, Names }
-import ./procession
+import ./procession_command { Procession }
 import ./scenes
 import ./sea
 import ./seating { Side, TileSize, longest_side, shortest_side }
 import ./sheet
-import ./timetable { Timetable, most_guests }
 
 // Turns names into patient, cloth-patterned rivers.
 data Options {
@@ -41,14 +40,6 @@ data Play {
 }
 
 Play is cli.Cli { act as "--act" }
-
-data Procession {
-  ahead: List<Name>,  // nod this name ahead once it's in second place
-  frame: Text?,       // draw just this frame, counting from 0
-  timetable: Bool,    // print each step's first frame, instead of a picture
-}
-
-Procession is cli.Cli { ahead as "--ahead NAME", frame as "--frame N" }
 
 Options is cli.Cli {
   seed as "-s --seed N", format as "-f --format", out as "-o --out PATH", command as "COMMAND"
@@ -93,22 +84,8 @@ fn choose_size(asked: cli.AnyText?) -> TileSize {
   )
 }
 
-fn plan_procession(names: Names, ahead: [Name]) -> Timetable {
-  Timetable(names, ahead) catch refusal {
-    fail cli.invalid("rivers", match refusal {
-      :too_many => "a procession has at most {most_guests} different names"
-      :not_in_queue(name) => "--ahead {name} isn't in the queue"
-      :already_first(name) => "--ahead {name} is already first in the queue"
-    })
-  }
-}
-
-// --frame is read here, so that even a number too large for an Int is told the last frame.
-fn choose_frame(asked: Text?, last: Size, format: Format) -> Size? {
-  // A PPM is only the first frame, so the rest aren't drawn.
-  text = asked else return if format is :ppm { 0 } else { none }
-  if text.to_int() is some(frame) and 0 <= frame <= last { return frame }
-  fail cli.invalid("rivers", "--frame has to be a number from 0 to {last}")
+fn write(picture: Picture, format: Format, out: Path?) {
+  io.save_or_print(out, add => add(encode(picture, format)))
 }
 
 // Whether someone who reads this lowercase file name would be surprised to find `format` in it.
@@ -141,32 +118,16 @@ fn run(options: Options) {
   }
 
   (seed, out, format) = (options.seed, options.out?.path(), choose_format(options))
-  picture = match options.command {
-    :all(names) => {
-      save_all(out else panic("Options requires a folder"), names, seed, format)
-      return
-    }
-    :sheet(name) => sheet.sheet(name, seed)
-    :sea(names, asked) => sea.tile(names, seed, choose_size(asked.size))
-    :queue(names) => scenes.queue(names, seed)
-    :play(name, play) => scenes.play(name, seed, play.act)
-    :procession(names, asked) => {
-      plan = plan_procession(names, asked.ahead)
-      if asked.timetable {
-        if asked.frame is not none or options.format is not none or out is not none {
-          fail cli.invalid("rivers", "--timetable can't go with --frame, --format or --out")
-        }
-
-        // A name that isn't UTF-8 is printed as it was given too.
-        io.write_stdout(system.raw_name_bytes(plan.text()))
-        return
-      }
-
-      procession.picture(plan, seed, choose_frame(asked.frame, plan.last_frame(), format))
-    }
+  match options.command {
+    :all(names) => save_all(out else panic("Options requires a folder"), names, seed, format)
+    :sheet(name) => write(sheet.sheet(name, seed), format, out)
+    :sea(names, asked) => write(sea.tile(names, seed, choose_size(asked.size)), format, out)
+    :queue(names) => write(scenes.queue(names, seed), format, out)
+    :play(name, asked) => write(scenes.play(name, seed, asked.act), format, out)
+    :procession(names, asked) if asked.timetable =>
+      asked.print_timetable(names, options.format, out)
+    :procession(names, asked) => write(asked.picture(names, seed, format), format, out)
   }
-
-  io.save_or_print(out, add => add(encode(picture, format)))
 }
 
 fn main() -> u8 {
