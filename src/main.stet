@@ -9,8 +9,8 @@ import ./naming { Name, Names }
 import ./procession_command { Procession }
 import ./scenes
 import ./sea
-import ./seating { Side, TileSize, longest_side, shortest_side }
 import ./sheet
+import ./tile_size { TileSize, longest_side, parse_size, shortest_side }
 
 // Turns names into patient, cloth-patterned rivers.
 data Options {
@@ -64,14 +64,6 @@ fn choose_format(options: Options) -> Format {
   }
 
   named
-}
-
-fn parse_size(text: Str) -> TileSize? {
-  (width, some(height)) = text.cut('x') else return none
-  TileSize {
-    width: try Side.of(try width.parse_digits(10)),
-    height: try Side.of(try height.parse_digits(10)),
-  }
 }
 
 // --size is read here, so that any wrong value is told the limits, even one that starts with a

@@ -1,4 +1,5 @@
-// These tests run the real main on a simulated machine.
+// These tests run commands, for what main.stet decides: the picture, then its format, then its
+// size. The commands' other tests are in naming.tests, folder.tests and procession_command.tests.
 import server/scenarios { CommandResult, read_file, read_file_bytes, run_command, write_file }
 import ./commands { expect_whole_ppm, format_of_file, with_tool }
 import ./ppm
@@ -10,6 +11,46 @@ test "a picture is printed as SVG, or saved in the format that's asked for" with
       == CommandResult { stdout: svg.encode(sea.tile(["Ama", "Kofi"], 0)) }
     expect run_command("sea Ama --seed -7 -f ppm -o sea.ppm") == CommandResult {}
     expect read_file_bytes("sea.ppm") == ppm.encode(sea.tile(["Ama"], -7))
+  })
+}
+
+test "each command draws its own picture, from the seed that's given" with scenarios {
+  with_tool(() => {
+    expect run_command("sheet Ama -s 4").stdout == svg.encode(sheet.sheet("Ama", 4))
+    expect run_command("queue Ama -s 4").stdout == svg.encode(scenes.queue(["Ama"], 4))
+    expect run_command("play Ama --act nod -s 4").stdout == svg.encode(scenes.play("Ama", 4, :nod))
+  })
+}
+
+test "one act is saved as an SVG that loops through its frames" with scenarios {
+  with_tool(() => {
+    expect run_command("play Ama --act nod --seed -3 --out nod.svg") == CommandResult {}
+    saved = read_file("nod.svg") else ""
+    expect saved == svg.encode(scenes.play("Ama", -3, :nod))
+    expect saved.count("dur='2.4s' repeatCount='indefinite'") == 24
+  })
+}
+
+test "a queue of five is saved in two lanes" with scenarios {
+  with_tool(() => {
+    expect run_command("queue Ama Kofi Esi Yaw Abena --out queue.ppm") == CommandResult {}
+    expect_whole_ppm("queue.ppm", 1368, 576)
+  })
+}
+
+test "a wrong command line exits with 2" with scenarios {
+  with_tool(() => {
+    result =
+      run_command(each("", "all Ama", "sea", "sea ' '", "sea Ama -f png", "sea Ama --seed x"))
+    expect result.exit_code == 2 and result.stdout == ""
+  })
+}
+
+test "a picture that can't be saved exits with 1" with scenarios {
+  with_tool(() => {
+    (command, file) = each(("sea Ama -o", "no/sea.svg"), ("sheet Ama --out", "missing/ama.svg"))
+    expect run_command("{command} {file}")
+      == CommandResult { exit_code: 1, stderr: "rivers: \"{file}\": no such file or folder\n" }
   })
 }
 
@@ -99,46 +140,6 @@ test "the help says that the ending chooses the format" with scenarios {
   })
 }
 
-test "a wrong command line exits with 2" with scenarios {
-  with_tool(() => {
-    result =
-      run_command(each("", "all Ama", "sea", "sea ' '", "sea Ama -f png", "sea Ama --seed x"))
-    expect result.exit_code == 2 and result.stdout == ""
-  })
-}
-
-test "a picture that can't be saved exits with 1" with scenarios {
-  with_tool(() => {
-    (command, file) = each(("sea Ama -o", "no/sea.svg"), ("sheet Ama --out", "missing/ama.svg"))
-    expect run_command("{command} {file}")
-      == CommandResult { exit_code: 1, stderr: "rivers: \"{file}\": no such file or folder\n" }
-  })
-}
-
-test "each command draws its own picture, from the seed that's given" with scenarios {
-  with_tool(() => {
-    expect run_command("sheet Ama -s 4").stdout == svg.encode(sheet.sheet("Ama", 4))
-    expect run_command("queue Ama -s 4").stdout == svg.encode(scenes.queue(["Ama"], 4))
-    expect run_command("play Ama --act nod -s 4").stdout == svg.encode(scenes.play("Ama", 4, :nod))
-  })
-}
-
-test "one act is saved as an SVG that loops through its frames" with scenarios {
-  with_tool(() => {
-    expect run_command("play Ama --act nod --seed -3 --out nod.svg") == CommandResult {}
-    saved = read_file("nod.svg") else ""
-    expect saved == svg.encode(scenes.play("Ama", -3, :nod))
-    expect saved.count("dur='2.4s' repeatCount='indefinite'") == 24
-  })
-}
-
-test "a queue of five is saved in two lanes" with scenarios {
-  with_tool(() => {
-    expect run_command("queue Ama Kofi Esi Yaw Abena --out queue.ppm") == CommandResult {}
-    expect_whole_ppm("queue.ppm", 1368, 576)
-  })
-}
-
 test "a sea is saved at the size that's asked for, in either format" with scenarios {
   with_tool(() => {
     expect run_command("sea Ama Kofi Esi --size 1024x512 --out banner.ppm") == CommandResult {}
@@ -158,16 +159,6 @@ test "asking for the usual size changes nothing" with scenarios {
   with_tool(() => {
     expect run_command("sea Ama Kofi --size 512x512") == run_command("sea Ama Kofi")
   })
-}
-
-test "a size is read in digits, up to each limit" {
-  for side in 0..5000 {
-    allowed: Int? = if 256 <= side <= 4096 { side } else { none }
-    expect parse_size("{side}x300").map(size => Int(size.width)) == allowed
-    expect parse_size("300x{side}").map(size => Int(size.height)) == allowed
-  }
-
-  expect parse_size("0300x{"0".repeat(30)}400") == TileSize { width: 300, height: 400 }
 }
 
 test "any other size is refused with both limits, and nothing is written" with scenarios {

@@ -8,7 +8,8 @@ import ./geometry { Placement, Point, heading, oval, point, whole }
 import ./motifs { dot }
 import ./naming
 import ./river { River }
-import ./seating { Seating, TileSize, guest_on_shore, usual_side }
+import ./seating { Seating, guest_on_shore }
+import ./tile_size { TileSize, usual_side }
 
 const middle = point(0.0, 0.0)
 

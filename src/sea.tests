@@ -1,8 +1,8 @@
 import ./drawing { color }
 import ./ppm
 import ./sea_search { copies_in, is_near_color, missing_from }
-import ./seating { Side }
 import ./svg
+import ./tile_size { Side }
 
 fn names_of(count: Size) -> List<Text> { List.filled_by(count, index => "guest {index}") }
 

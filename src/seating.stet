@@ -1,15 +1,7 @@
 // Decides whose motif rides each wave of the sea. Guests are numbered from 0.
+import ./tile_size { Side, TileSize, usual_side }
 
 const usual_columns = 4
-
-// A tile is this many pixels square, unless it's given a size.
-pub const usual_side = 512
-
-pub const shortest_side = 256
-pub const longest_side = 4096
-
-pub type Side = Int where shortest_side <= it <= longest_side
-pub data TileSize { width: Side = usual_side, height: Side = usual_side }
 
 // A tile has `columns` by `rows` seats, which share out its width and its height.
 pub type Seating {
