@@ -3,7 +3,7 @@
 import ./drawing { Cutout, Extent, Offset }
 import ./river { River }
 import ./sea { shore_wave, shore_wave_width }
-import ./seating { Seating }
+import ./seating { sliding_guest }
 import ./timetable { Step, Timetable, frames_per_step, most_guests }
 
 // There are this many rows of seats, with this many in each.
@@ -23,9 +23,7 @@ pub const covers_from = (shallow_ranks + 1) * radius
 
 type Seat = Int where 0 <= it < side * side
 
-fn owner(guests: Size, seat: Seat) -> Size {
-  Seating.with_columns(guests, side).guest_at(seat % side, seat / side)
-}
+fn owner(guests: Size, seat: Seat) -> Size { sliding_guest(guests, side, seat % side, seat / side) }
 
 // Everyone has a seat beyond the first row, which is the only one that a river can cover.
 claim every guests in 1..=most_guests {

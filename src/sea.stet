@@ -5,10 +5,11 @@ import ./crackle { crack }
 import ./drawing { Color, Drawing, Extent, Panel, Picture }
 import ./dyes { cream, deep_blue, indigo, mid_blue, pale_blue }
 import ./geometry { Placement, Point, heading, oval, point, whole }
+import ./grid { Grid }
 import ./motifs { dot }
 import ./naming
 import ./river { River }
-import ./seating { Seating, guest_on_shore }
+import ./seating { guest_in_tile, whole_row_guest }
 import ./tile_size { TileSize, usual_side }
 
 const middle = point(0.0, 0.0)
@@ -116,22 +117,21 @@ fn add_crackle(edit sea: Drawing, size: TileSize, seed: Int) {
 
 // Whole waves have to fit both ways for tiles to join, so they're only round at some sizes.
 fn tile_drawing(guests: [River], seed: Int, size: TileSize) -> Drawing {
-  seating = Seating.new(guests.size, size)
-  radii =
-    point(F64(size.width) / F64(2 * seating.columns), F64(size.height) / F64(2 * seating.rows))
+  grid = Grid.new(guests.size, size)
+  radii = point(F64(size.width) / F64(2 * grid.columns), F64(size.height) / F64(2 * grid.rows))
   scale = min(radii.x, radii.y)
   stretch = point(radii.x / scale, radii.y / scale)
   plain = plain_wave(stretch)
   var sea = Drawing {}
-  for row in -1..=seating.rows {
-    for column in -1..=seating.columns {
+  for row in -1..=grid.rows {
+    for column in -1..=grid.columns {
       at = point(F64(2 * column), F64(2 * row)) * radii
       sea.place(plain, Placement { at, scale })
     }
 
-    for column in -1..=seating.columns {
+    for column in -1..=grid.columns {
       at = point(F64(2 * column + 1), F64(2 * row + 1)) * radii
-      guest = guests[seating.guest_at(column, row)]
+      guest = guests[guest_in_tile(grid, column, row)]
       sea.place(guest_wave(guest, stretch: stretch), Placement { at, scale })
     }
   }
@@ -167,7 +167,7 @@ pub fn shore(guests: [River], extent: Extent, edge: F64, is_dyed: fn(Point) -> B
       at = point(edge + F64(rank + 1) * radius, F64(2 * place + rank % 2) * radius)
       placement = Placement { at, scale: radius, angle }
       if rank % 2 == 1 and is_dyed(at) {
-        guest = guests[guest_on_shore(guests.size, place, rank / 2)]
+        guest = guests[whole_row_guest(guests.size, place, rank / 2)]
         sea.place(guest_wave(guest, angle), placement)
       } else {
         sea.place(plain, placement)

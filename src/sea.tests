@@ -179,9 +179,9 @@ test "a wave is drawn as large as its seat, and no wider or taller than in the u
   (wave, usual) = (drawn_wave(names, size), drawn_wave(names, TileSize {}))
   expect wave.x < usual.x + 1e-9 and wave.y < usual.y + 1e-9
 
-  seating = Seating.new(names.size, size)
-  expect (wave.x * F64(seating.columns) - F64(size.width)).abs() < 1e-9
-  expect (wave.y * F64(seating.rows) - F64(size.height)).abs() < 1e-9
+  grid = Grid.new(names.size, size)
+  expect (wave.x * F64(grid.columns) - F64(size.width)).abs() < 1e-9
+  expect (wave.y * F64(grid.rows) - F64(size.height)).abs() < 1e-9
 }
 
 test "the crackle reaches every part of a large tile, as densely as in the usual one" {
@@ -229,8 +229,7 @@ fn busiest_river() -> River {
 
 // Whether a tile has other waves for this many guests than for one fewer.
 fn changes_waves(count: Size) -> Bool {
-  count == 1
-    or Seating.new(count, heaviest_size).columns != Seating.new(count - 1, heaviest_size).columns
+  count == 1 or Grid.new(count, heaviest_size).columns != Grid.new(count - 1, heaviest_size).columns
 }
 
 test "README.md's figures hold for any family, even if all have the busiest motif" {
