@@ -1,7 +1,7 @@
-import ./every_figure { every_figure }
 import ./geometry { Point }
 import ./parts { Part }
 import ./ribbon { Section }
+import ./samples { every_figure }
 
 fn poses(figure: Figure, act: Act) -> List<Pose> {
   List.filled_by(act.frames, frame => act.pose(figure, frame))

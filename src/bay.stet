@@ -4,7 +4,7 @@ import ./drawing { Cutout, Extent, Offset }
 import ./river { River }
 import ./sea { shore_wave, shore_wave_width }
 import ./seating { sliding_guest }
-import ./timetable { Step, Timetable, frames_per_step, most_guests }
+import ./timetable { Step, frames_per_step, most_guests }
 
 // There are this many rows of seats, with this many in each.
 const side = 6

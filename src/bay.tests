@@ -1,8 +1,7 @@
-import ./drawing { Drawing, assemble, color }
-import ./ppm
-import ./sea_search { copies_in, counts_in }
-
-fn names_of(count: Size) -> List<Text> { List.filled_by(count, index => "guest {index}") }
+import ./drawing { Drawing, assemble }
+import ./samples { names_of }
+import ./sea_search { copies_in, counts_in, has_holes }
+import ./timetable { Timetable }
 
 fn rivers_of(names: [Text]) -> List<River> { names.map(name => River.named(name, 0)) }
 
@@ -30,17 +29,8 @@ test "a motif spreads while its river goes in, and at no other time" {
   expect counts.is_sorted() and Set.of(counts).size > 4
 }
 
-// Four waves meet at a point. A pixel there may be half under each, which leaves a sixteenth bare.
-const most_bare_levels = 256 / 16
-
 test "the deep waves cover whatever has gone far enough in" {
   timetable = Timetable(["Ama"], [])
   deep = assemble(waves(timetable.steps, rivers_of(["Ama"]), 0, [each(0, 64)]).deep, 0)
-  dark = ppm.paint(deep, extent, color(0x000000))
-  light = ppm.paint(deep, extent, color(0xffffff))
-  for y in 0..extent.height {
-    for x in covers_from..extent.width {
-      expect Int(light.pixel(x, y).red) - Int(dark.pixel(x, y).red) <= most_bare_levels
-    }
-  }
+  expect not has_holes(deep, extent, covers_from)
 }

@@ -3,21 +3,19 @@
 import ./acts { Act }
 import ./drawing { Color, Drawing, Mark }
 import ./dyes { cream }
-import ./every_figure { every_figure }
 import ./figure { Figure }
 import ./geometry { Point, point }
 import ./parts { Part }
 import ./ribbon { Section }
+import ./ribbon_search { find_ribbons }
 import ./river { River }
+import ./samples { every_figure, river_with }
 import ./scenes
 import ./sheet
 import ./sprite
 
 // A ribbon as it's drawn. Its sections run from its tail to its head, evenly spaced.
 data Strip { ground: Color, sections: List<Section>, print: List<Mark>, foam: List<Mark> }
-
-// Nothing but a ribbon's banks has this many points.
-const fewest_bank_points = 150
 
 fn strip_at(marks: [Mark], start: Size) -> Strip {
   banks = marks[start].points
@@ -38,14 +36,7 @@ fn strip_at(marks: [Mark], start: Size) -> Strip {
 }
 
 fn strips_in(frame: Drawing) -> List<Strip> {
-  var strips = List<Strip>()
-  for index, mark in frame.marks {
-    if mark.style is :fill and mark.points.size >= fewest_bank_points {
-      strips.push(strip_at(frame.marks, index))
-    }
-  }
-
-  strips
+  find_ribbons(frame.marks).map(start => strip_at(frame.marks, start))
 }
 
 fn Strip.step(self) -> F64 { (@sections[1].center - @sections[0].center).length() }
@@ -151,14 +142,14 @@ fn expect_flow(frames: [Drawing], river: River, loops: Bool) -> List<Sighting> {
 }
 
 // Returns a river of this figure, which nods ahead a stranger of the same.
-fn river_with(figure: Figure) -> River {
-  var river = River { ..River.named("Ama", 0), figure, crackle_seed: 0 }
+fn river_and_stranger_with(figure: Figure) -> River {
+  var river = River { ..river_with(figure), crackle_seed: 0 }
   while river.stranger().figure != figure { river.crackle_seed += 1 }
   river
 }
 
 test "the pattern runs downstream on the river, on its lake and on the river that passes" {
-  (river, act) = (river_with(each(every_figure())), each(Act.all))
+  (river, act) = (river_and_stranger_with(each(every_figure())), each(Act.all))
   for frame, seen in expect_flow(sprite.frames(river, act), river, act.loops) {
     pose = act.pose(river.figure, frame)
     expect (seen.lake is none) == (pose.lake is none)
@@ -173,7 +164,7 @@ fn Strip.runs_between(self, from: Point, to: Point) -> Bool {
 
 // The tests in acts.tests judge poses, so this carries them over to what's drawn.
 test "a frame draws its pose's whole ribbon, and its lake where the pose has it" {
-  (river, act) = (river_with(each(every_figure())), each(Act.all))
+  (river, act) = (river_and_stranger_with(each(every_figure())), each(Act.all))
   oxbow = river.figure.oxbow().ribbon
   horns = [0.0, oxbow.length].map(end => oxbow.at(end, 0.0) - river.figure.lake_center())
   for index, frame in sprite.frames(river, act) {
@@ -202,7 +193,7 @@ fn expect_foam_keeps_pace(readings: [Reading]) {
 }
 
 test "the foam in the shallows keeps pace with the cloth" {
-  river = river_with(each(every_figure()))
+  river = river_and_stranger_with(each(every_figure()))
   seen = sprite.frames(river, each(Act.all)).map(frame => sight(frame, river))
   expect_foam_keeps_pace(seen.map(sighting => sighting.body))
   expect_foam_keeps_pace(seen.filter_map(sighting => sighting.lake))
@@ -225,7 +216,7 @@ fn ripple_in(frame: Drawing) -> F64 {
 }
 
 test "ripples spread out from the spring, and never drain into it" {
-  river = river_with(each(every_figure()))
+  river = river_and_stranger_with(each(every_figure()))
   ripples = sprite.frames(river, each(Act.all)).map(frame => ripple_in(frame))
   for frame in 1..ripples.size { expect shift(ripples[frame - 1], ripples[frame]) > 0.02 }
 }
@@ -254,7 +245,7 @@ fn frames_of(river: River, part: Part) -> List<Drawing> {
 }
 
 test "the pattern runs downstream in every part of a procession, and the foam keeps pace" {
-  river = river_with(each(every_figure()))
+  river = river_and_stranger_with(each(every_figure()))
   seen = expect_flow(frames_of(river, each(Part.all)), river, false)
   expect seen.all(sighting => sighting.passer is none)
   expect_foam_keeps_pace(seen.map(sighting => sighting.body))
@@ -263,7 +254,7 @@ test "the pattern runs downstream in every part of a procession, and the foam ke
 // On the page, a river's own speed adds to its current's.
 test "a river never travels so fast that its pattern seems to go backward" {
   (river, part) =
-    (river_with(each(every_figure())), each(Part.shuffle, :pass, :enter, :enter_ahead))
+    (river_and_stranger_with(each(every_figure())), each(Part.shuffle, :pass, :enter, :enter_ahead))
   bodies = frames_of(river, part).map(frame => strips_in(frame).last() else panic("no river"))
   for frame in 0..32 {
     (before, after) = (bodies[frame % part.frames], bodies[frame % part.frames + 1])

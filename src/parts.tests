@@ -1,4 +1,4 @@
-import ./every_figure { every_figure }
+import ./samples { every_figure }
 
 // The pose in each frame of a step and in the one after, with the river where it's seen to be.
 fn played(figure: Figure, part: Part) -> List<Pose> {

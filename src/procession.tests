@@ -1,12 +1,13 @@
 // Most of these watch the finished picture, as a viewer would, and know only the timetable's text.
+import ./cloth
 import ./drawing { Drawing, Mark, assemble }
-import ./every_figure { every_figure }
 import ./face { Crown, Habit }
 import ./geometry { Point, point, whole }
+import ./motifs
+import ./ribbon_search { fewest_bank_points, find_ribbons }
+import ./samples { every_figure }
 import ./sea_search { copies_in, missing_from }
 import ./svg
-import ./cloth
-import ./motifs
 
 const seed = 3
 
@@ -40,15 +41,10 @@ fn entry_of(timetable: Timetable, name: Str) -> Int {
 // A river's head and tail, and the middle of its lake.
 data Sighting { head: Point, tail: Point, lake: Point? }
 
-// Nothing but a ribbon's banks has this many points. They start at its tail, and turn at its head.
-const fewest_bank_points = 150
-
 fn sight(drawing: Drawing, river: River) -> Sighting? {
-  ribbons = drawing.marks.filter(mark => {
-    mark.style is :fill
-      and mark.points.size >= fewest_bank_points
-      and mark.color == river.palette.ground
-  })
+  ribbons = find_ribbons(drawing.marks)
+    .map(index => drawing.marks[index])
+    .filter(mark => mark.color == river.palette.ground)
 
   body = (try ribbons.last()).points
   expect ribbons.size <= 2

@@ -1,3 +1,4 @@
+import ./samples { names_of }
 import ./sea_search { missing_from }
 
 test "play shows the frames of the sheet" {
@@ -27,7 +28,7 @@ fn overlap(one: Panel, other: Panel) -> Bool {
 
 test "nobody in a queue is hidden behind another, behind the sea or off the picture" {
   count = each(1..15)
-  picture = queue(List.filled_by(count, index => "guest {index}"), 0)
+  picture = queue(names_of(count), 0)
   expect picture.panels.size == count + 1
   for index, panel in picture.panels {
     expect panel.left + panel.extent.width <= picture.extent.width
@@ -56,7 +57,7 @@ test "a queue's sea shows everyone who is waiting" {
 
 test "a queue's sea shows everyone, however long the queue is" {
   count = each(List.filled_by(24, index => index + 1) + [37, 100])
-  names = List.filled_by(count, index => "guest {index}")
+  names = names_of(count)
   water = sea_panel(names, 5, 0)
   expect missing_from(water.frames[0], water.extent, names, 5) == []
 }

@@ -1,10 +1,8 @@
-import ./drawing { color }
 import ./ppm
-import ./sea_search { copies_in, is_near_color, missing_from }
+import ./samples { names_of }
+import ./sea_search { copies_in, has_holes, is_near_color, missing_from }
 import ./svg
 import ./tile_size { Side }
-
-fn names_of(count: Size) -> List<Text> { List.filled_by(count, index => "guest {index}") }
 
 test "a family's cloth doesn't depend on order, repeats or capitals" {
   expect tile(["Ama", "Kofi", "Esi"], 3) == tile(["esi", "Ama", "KOFI", "Ama"], 3)
@@ -59,20 +57,6 @@ test "tiles join without a seam" {
 test "tiles of any one size join without a seam" {
   (names, size) = each_odd_tile()
   expect_no_seam(tile(names, names.size, size), size)
-}
-
-// Four waves meet at a point. A pixel there may be half under each, which leaves a sixteenth bare.
-const most_bare_levels = 256 / 16
-
-// Paints the sea on black and on white, which only look different where the ground shows through.
-fn has_holes(sea: Drawing, extent: Extent, left: Size) -> Bool {
-  dark = ppm.paint(sea, extent, color(0x000000))
-  light = ppm.paint(sea, extent, color(0xffffff))
-  any y in 0..extent.height {
-    any x in left..extent.width {
-      Int(light.pixel(x, y).red) - Int(dark.pixel(x, y).red) > most_bare_levels
-    }
-  }
 }
 
 test "no ground shows through a tile" {

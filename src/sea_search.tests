@@ -1,6 +1,6 @@
-// Looks for a river's motif in a finished sea. It knows nothing of waves or seats, so that it can't
-// share a mistake with the code that draws them.
-import ./drawing { Color, Drawing, Extent, Mark }
+// Looks for a river's motif, or for holes, in a finished sea. It knows nothing of waves or seats,
+// so that it can't share a mistake with the code that draws them.
+import ./drawing { Color, Drawing, Extent, Mark, color }
 import ./dyes { cotton }
 import ./geometry { Placement, point, whole }
 import ./ppm { Canvas }
@@ -91,4 +91,18 @@ pub fn missing_from(sea: Drawing, extent: Extent, names: [Text], seed: Int) -> L
   }
 
   missing
+}
+
+// Four waves meet at a point. A pixel there may be half under each, which leaves a sixteenth bare.
+const most_bare_levels = 256 / 16
+
+// Paints the sea on black and on white, which only look different where the ground shows through.
+pub fn has_holes(sea: Drawing, extent: Extent, left: Size) -> Bool {
+  dark = ppm.paint(sea, extent, color(0x000000))
+  light = ppm.paint(sea, extent, color(0xffffff))
+  any y in 0..extent.height {
+    any x in left..extent.width {
+      Int(light.pixel(x, y).red) - Int(dark.pixel(x, y).red) > most_bare_levels
+    }
+  }
 }

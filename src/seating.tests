@@ -1,16 +1,19 @@
 import ./tile_size { Side }
 
-type Crowd = Int where 1 <= it <= 300
-
-test "nobody has two seats more than anyone else" (guests: Crowd, size: TileSize) {
-  grid = Grid.new(guests, size)
-  var seats = List.filled(guests, 0)
+fn expect_even_shares(grid: Grid) {
+  var seats = List.filled(grid.guests, 0)
   for row in 0..grid.rows {
     for column in 0..grid.columns { seats[guest_in_tile(grid, column, row)] += 1 }
   }
 
   fewest = seats.min() else 0
   expect fewest > 0 and seats.all(count => count <= fewest + 1)
+}
+
+type Crowd = Int where 1 <= it <= 300
+
+test "nobody has two seats more than anyone else" (guests: Crowd, size: TileSize) {
+  expect_even_shares(Grid.new(guests, size))
 }
 
 // Each side steps by much less than a seat, so that no number of columns or rows is skipped.
@@ -30,18 +33,14 @@ fn grids_up_to(guests: Size, longest: Side) -> List<Grid> {
 test "everyone takes turns across and down, even at a join, and has an even share" {
   guests = each(2..=60)
   for grid in grids_up_to(guests, if guests <= 12 { 4096 } else { 1536 }) {
-    var seats = List.filled(guests, 0)
+    expect_even_shares(grid)
     for row in 0..grid.rows {
       for column in 0..grid.columns {
         guest = guest_in_tile(grid, column, row)
         expect guest != guest_in_tile(grid, column - 1, row)
         expect guest != guest_in_tile(grid, column, row - 1)
-        seats[guest] += 1
       }
     }
-
-    fewest = seats.min() else 0
-    expect fewest > 0 and seats.all(count => count <= fewest + 1)
   }
 }
 

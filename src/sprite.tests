@@ -1,9 +1,7 @@
 import ./drawing { Mark, color }
-import ./every_figure { every_figure }
 import ./geometry { Point }
 import ./ppm
-
-fn river_with(figure: Figure) -> River { River { ..River.named("Ama", 0), figure } }
+import ./samples { every_figure, river_with }
 
 const marker = color(0x123456)
 
@@ -105,14 +103,16 @@ fn is_near(a: Mark, b: Mark) -> Bool {
     and every at in 0..a.points.size { (a.points[at] - b.points[at]).length() < 0.01 }
 }
 
+fn looks_the_same(a: Drawing, b: Drawing) -> Bool {
+  a.marks.size == b.marks.size and every at in 0..a.marks.size { is_near(a.marks[at], b.marks[at]) }
+}
+
 test "the frame after a loop's last is its first, and every act starts from that frame" {
   (river, act) = (river_with(each(every_figure())), each(Act.all))
-  rest = frames(river, :wait)[0].marks
+  rest = frames(river, :wait)[0]
   timeline = beats(river.figure, act)
   for frame in [0, if act.loops { act.frames } else { 0 }] {
-    marks = draw(river, river.cloth(), timeline[frame]).marks
-    expect marks.size == rest.size
-    expect every at in 0..rest.size { is_near(marks[at], rest[at]) }
+    expect looks_the_same(draw(river, river.cloth(), timeline[frame]), rest)
   }
 }
 
@@ -170,10 +170,6 @@ test "the river that's nodded ahead comes from behind, and leaves in front" {
   places = beats(river.figure, :nod).filter_map(beat => beat.pose.passer)
   expect places.is_sorted() and places[0] < 30.0 and places[places.size - 1] > 500.0
   expect river.stranger().palette.ground != river.palette.ground
-}
-
-fn looks_the_same(a: Drawing, b: Drawing) -> Bool {
-  a.marks.size == b.marks.size and every at in 0..a.marks.size { is_near(a.marks[at], b.marks[at]) }
 }
 
 test "each part of a procession ends on the frame that the next one starts from" {

@@ -1,4 +1,5 @@
 import ./pasting { with_every_mark }
+import ./samples { names_of }
 
 fn lines(names: [Text], ahead: [Text]) -> List<Text> {
   Timetable(names, ahead).text().lines().map(line => { "{line}" })
@@ -46,8 +47,6 @@ fn modeled_lines(names: [Text], ahead: [Text]) -> List<Text> {
   captions.push("the end")
   List.filled_by(captions.size, step => "{32 * step} {captions[step]}")
 }
-
-fn names_of(count: Size) -> List<Text> { List.filled_by(count, index => "Guest {index}") }
 
 test "every possible procession follows the ticket's steps" {
   names = names_of(each(1..=12))
