@@ -2,8 +2,8 @@
 // rank is a row of seats. Each seat is one guest's from the start, and is plain until they go in.
 import ./drawing { Cutout, Extent, Offset }
 import ./river { River }
-import ./sea { shore_wave, shore_wave_width }
 import ./seating { sliding_guest }
+import ./shore { shore_wave, shore_wave_width }
 import ./timetable { Step, frames_per_step, most_guests }
 
 // There are this many rows of seats, with this many in each.

@@ -41,6 +41,25 @@ pub fn River.named(name: Str, seed: Int) -> River uses nothing {
   }
 }
 
+// Returns one river for each different name, in an order that doesn't depend on who came first.
+pub fn family(names: [Text], seed: Int) -> List<River> {
+  claim result.size <= names.size and result.is_empty() == names.is_empty()
+
+  // Nobody is dropped along with the repeats, and nobody else gets in.
+  claim every name in names {
+    any guest in result { identical(guest, River.named(name, seed)) }
+  }
+
+  claim every guest in result {
+    any name in names { identical(guest, River.named(name, seed)) }
+  }
+
+  var sorted = names.sorted_by(name => naming.key(name))
+  sorted.dedup_by(name => naming.key(name))
+  prove every name in sorted { names.has(name) }  // This keeps the proof's search short.
+  sorted.map(name => River.named(name, seed))
+}
+
 // The river that this one nods ahead. It has the same dyes in other places, so it never looks the
 // same.
 pub fn River.stranger(self) -> River {

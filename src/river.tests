@@ -1,9 +1,8 @@
 import ./pasting { retypings }
-import ./sea
 
 test "a family is the same however its names are typed, ordered or repeated" (seed: Int) {
   names: List<Text> = ["Zoë", "Émile", "Ɛsi", "Straße", "Οδυσσεύς", "Иван", "Ama"]
-  once = sea.family(names, seed)
+  once = family(names, seed)
   expect once.size == names.size
-  expect sea.family(names.reversed().flat_map(name => retypings(name)), seed) == once
+  expect family(names.reversed().flat_map(name => retypings(name)), seed) == once
 }

@@ -3,8 +3,8 @@ import ./acts { Act }
 import ./drawing { Extent, Panel, Picture }
 import ./dyes { cotton }
 import ./figure { cell }
-import ./river { River }
-import ./sea
+import ./river { River, family }
+import ./shore
 import ./sprite
 
 const story_acts: [Act; 5] = [:wait, :shuffle, :nod, :shuffle, :enter]
@@ -30,7 +30,7 @@ fn sea_panel(names: [Text], seed: Int, left: Size) -> Panel {
   require names.size > 0
 
   extent = Extent { width: shore_width, height: lanes_for(names.size) * cell.height }
-  Panel { left, extent, frames: [sea.shore(sea.family(names, seed), extent, 1.0, _ => true)] }
+  Panel { left, extent, frames: [shore.draw(family(names, seed), extent, 1.0, _ => true)] }
 }
 
 // The first name is nearest the sea. A long queue forms several lanes, which fill from the top.

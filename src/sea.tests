@@ -1,3 +1,6 @@
+import ./dyes { cream }
+import ./geometry { Point, whole }
+import ./motifs
 import ./ppm
 import ./samples { names_of }
 import ./sea_search { copies_in, has_holes, is_near_color, missing_from }
@@ -73,13 +76,6 @@ test "no ground shows through a tile of any size" {
 test "no ground shows where four small ovals meet in the middle of a pixel" {
   panel = tile(names_of(101), 0, TileSize { width: 301, height: 303 }).panels[0]
   expect not has_holes(panel.frames[0], panel.extent, 0)
-}
-
-test "no ground shows through a shore, past its first row of waves" {
-  (extent, edge) = (Extent { width: each(216, 384), height: 288 }, each(1, 100, 175))
-  water = shore(family(names_of(3), 0), extent, F64(edge), _ => true)
-  expect has_holes(water, extent, edge)
-  expect not has_holes(water, extent, edge + shore_wave_width / 2)
 }
 
 fn missing_from_tile(

@@ -11,7 +11,7 @@ import ./motifs { dot }
 import ./parts { Part }
 import ./ribbon { Ribbon }
 import ./river { River }
-import ./sea
+import ./shore
 import ./water
 
 // A pose, and how many repeats of cloth have flowed past the head by then.
@@ -111,7 +111,7 @@ fn draw(river: River, cloth: Cloth, beat: Beat) -> Drawing {
   add_ground(edit frame, beat.pose.stride)
   if beat.pose.tide is some(tide) {
     head = beat.pose.course.head()
-    frame.add(sea.shore([river], cell, tide.edge, at => (at - head).length() < tide.dyed_within))
+    frame.add(shore.draw([river], cell, tide.edge, at => (at - head).length() < tide.dyed_within))
   }
 
   if beat.pose.passer is some(x) { add_passer(edit frame, river.stranger(), x, beat.frame) }
