@@ -1,15 +1,14 @@
-// The sea that a procession goes into. As on any shore, its waves stand in ranks, and every other
-// rank is a row of seats. Each seat is one guest's from the start, and is plain until they go in.
+// The shore that a procession goes into. Each seat is one guest's from the start, and is plain
+// until they go in.
 import ./drawing { Cutout, Extent, Offset }
 import ./river { River }
 import ./seating { sliding_guest }
-import ./shore { shore_wave, shore_wave_width }
+import ./shore { layout, radius, shore_wave, shore_wave_width }
 import ./timetable { Step, frames_per_step, most_guests }
 
 // There are this many rows of seats, with this many in each.
 const side = 6
 
-const radius = shore_wave_width / 2
 const ranks = 2 * side + 1
 
 // No seat is cut off by an edge.
@@ -55,23 +54,25 @@ pub data Waves { shallow: List<Cutout> = [], deep: List<Cutout> = [] }
 pub fn waves(steps: [Step], rivers: [River], left: Size, frames: [Size]) -> Waves {
   plain = shore_wave(none)
   var layers = Waves {}
-  for rank in 0..ranks {
-    edit layer = if rank < shallow_ranks { layers.shallow } else { layers.deep }
-    for place in 0..=side - rank % 2 {
-      at = Offset { x: left + (rank + 1) * radius, y: (2 * place + rank % 2) * radius }
-      if rank % 2 == 0 {
-        layer.push(Cutout { drawing: plain, track: frames.map(_ => some(at)) })
-        continue
-      }
+  for spot in layout(ranks, extent.height) {
+    // Each row's last seat is wholly below the picture, so it's nobody's. Other shores draw it,
+    // since leaving it out would change their bytes.
+    if spot.center.y > extent.height { continue }
 
-      seat = rank / 2 * side + place
-      guest = owner(rivers.size, seat)
-      dyed = dyed_from(steps, guest, seat)
-      before = frames.map(frame => if frame < dyed { some(at) } else { none })
-      after = frames.map(frame => if frame < dyed { none } else { some(at) })
-      layer.push(Cutout { drawing: plain, track: before })
-      layer.push(Cutout { drawing: shore_wave(rivers[guest]), track: after })
+    edit layer = if spot.rank < shallow_ranks { layers.shallow } else { layers.deep }
+    at = Offset { x: left + spot.center.x, y: spot.center.y }
+    some((column, row)) = spot.seat else {
+      layer.push(Cutout { drawing: plain, track: frames.map(_ => some(at)) })
+      continue
     }
+
+    seat = row * side + column
+    guest = owner(rivers.size, seat)
+    dyed = dyed_from(steps, guest, seat)
+    before = frames.map(frame => if frame < dyed { some(at) } else { none })
+    after = frames.map(frame => if frame < dyed { none } else { some(at) })
+    layer.push(Cutout { drawing: plain, track: before })
+    layer.push(Cutout { drawing: shore_wave(rivers[guest]), track: after })
   }
 
   layers
