@@ -60,6 +60,7 @@ With two or more names, nobody's motif is next to itself in a row or a column, e
 join. For two names that takes an even number of waves each way. The 512x512 tile is exempt, since
 people have kept it as it is.
 
+<!-- src/sea.tests checks the two SVG figures below. If you change one, change it there too. -->
 At the largest sizes, up to 20 names take about 2 seconds and 160 MB of memory, and the file is
 50 MB as PPM or at most 20 MB as SVG. A crowd has smaller waves, so past 20 names each takes up to
 0.8 MB of SVG, and adds about 2 MB of memory.

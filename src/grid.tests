@@ -18,7 +18,9 @@ test shape {
   2, 256, 256   => (2, 2)
 }
 
-// Follows the ticket's words, by trying every grid. Returns the sides of the best one's waves.
+// A tile's waves are as large as they can be, by their shorter side and then their longer, while
+// none is wider or taller than in the usual tile, everyone has one, and two guests have an even
+// number each way. This tries every grid, and returns the sides of the best one's waves.
 fn modeled_sides(guests: Size, size: TileSize) -> (F64, F64) {
   usual = 512.0 / F64(Grid.new(guests, TileSize {}).columns)
   var best = (0.0, 0.0)

@@ -44,7 +44,7 @@ test "a river is the same whoever else is in the queue" {
 }
 
 test "a queue's sea shows everyone who is waiting" {
-  // Yaw was once left out.
+  // That's more names than the shore's few rows could seat in a tile's pattern.
   names = "Ama Kofi Esi Yaw Abena Kwame Akua Kojo Efua Kwesi Adwoa Yaa Afia".words()
     .map(name => { "{name}" })
 

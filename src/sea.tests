@@ -176,13 +176,17 @@ test "the crackle reaches every part of a large tile, as densely as in the usual
   expect veins.values().sum() == 8 * 128 and veins.all((_, count) => 64 < count < 192)
 }
 
+// README.md promises these sizes for a sea's SVG: one for up to 20 names, and one for each name
+// past that.
+const most_megabytes = 20.0
+const most_megabytes_a_name = 0.8
+
 const readme: Str = embed "../README.md"
 
-// Returns the figure in MB that comes just before these words in README.md's section on the sea.
-fn readme_bytes(words: Str) -> F64 {
+test "README.md gives the figures that are tested here, however it words them" {
   section = readme.cut_text("## The sea").1 else panic("README.md has a section on the sea")
-  before = section.words().list().join(" ").cut_text(" MB {words}").0.cut_last(' ').1
-  1e6 * (before?.to_float() else panic("README.md gives a figure"))
+  words = section.cut_text("\n## ").0.words().list().join(" ")
+  expect words.contains(" {each(most_megabytes, most_megabytes_a_name)} MB")
 }
 
 // Oval waves take more to write than round ones.
@@ -190,7 +194,7 @@ const heaviest_size = TileSize { width: 4096, height: 4095 }
 
 test "a large sea is no larger than README.md says" {
   names: List<Text> = ["Ama", "Kofi", "Esi", "Yaw", "Abena", "Kwame"]
-  expect F64(svg.encode(tile(names, 0, heaviest_size)).size) <= readme_bytes("as SVG")
+  expect F64(svg.encode(tile(names, 0, heaviest_size)).size) <= 1e6 * most_megabytes
 }
 
 fn svg_bytes(guests: [River], size: TileSize) -> F64 {
@@ -214,6 +218,6 @@ fn changes_waves(count: Size) -> Bool {
 
 test "README.md's figures hold for any family, even if all have the busiest motif" {
   count = each(List.filled_by(40, index => index + 1).filter(n => n == 21 or changes_waves(n)))
-  most = if count <= 20 { readme_bytes("as SVG") } else { F64(count) * readme_bytes("of SVG") }
-  expect svg_bytes(List.filled(count, busiest_river()), heaviest_size) <= most
+  most = if count <= 20 { most_megabytes } else { F64(count) * most_megabytes_a_name }
+  expect svg_bytes(List.filled(count, busiest_river()), heaviest_size) <= 1e6 * most
 }

@@ -25,7 +25,9 @@ test "the front river keeps its place while it nods several ahead" {
   ]
 }
 
-// Follows the ticket's words, with a row of places that may be empty.
+// First everyone waits. Then, until nobody is left, the front river nods the second ahead if it was
+// named, that one or else the front river enters, and anyone behind the gap moves up. This plays
+// that out on a row of places that may be empty.
 fn modeled_lines(names: [Text], ahead: [Text]) -> List<Text> {
   var places: List<Text?> = names.map(name => some(name)) + [none]
   var captions: List<Text> = ["everyone waits"]
@@ -48,7 +50,7 @@ fn modeled_lines(names: [Text], ahead: [Text]) -> List<Text> {
   List.filled_by(captions.size, step => "{32 * step} {captions[step]}")
 }
 
-test "every possible procession follows the ticket's steps" {
+test "every possible procession waits, nods ahead, enters and moves up in order" {
   names = names_of(each(1..=12))
   for choice in 0..1 << (names.size - 1) {
     var ahead = List<Text>()
