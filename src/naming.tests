@@ -44,7 +44,7 @@ const touchy_chars: List<Char> =
 
 type Keystroke = any_char(Char) | touchy(u8) | mark(u8) | look_alike(u8)
 
-test "wherever marks and look-alikes stand, a name has its plain spelling's old key" (
+test "wherever marks and look-alikes stand, a name has its plain spelling's library key" (
   keystrokes: List<Keystroke>,
 ) {
   var plain = "", pasted = ""
